@@ -1,0 +1,103 @@
+// Exact tests on points and edges. All of a feature's coordinates are scaled by one power of ten to
+// make them whole, so nothing here is rounded.
+import big
+import ./numeral
+import ./whole { Whole }
+
+pub data Point { x: Whole, y: Whole }
+pub data Edge { from: Point, to: Point }
+
+// Where a point is, as seen by someone who walks along an edge.
+pub type Side = left | in_line | right
+
+// Orders points from south to north, and then from west to east.
+pub fn Point.is_before(self, other: Point) -> Bool {
+  if @y == other.y { @x.is_below(other.x) } else { @y.is_below(other.y) }
+}
+
+// Twice the area of a triangle, which is positive if its corners run counterclockwise.
+spec fn signed_area(a: Point, b: Point, c: Point) -> Int {
+  (b.x.value() - a.x.value()) * (c.y.value() - a.y.value())
+    - (b.y.value() - a.y.value()) * (c.x.value() - a.x.value())
+}
+
+// Says which side of the line through `from` and `to` the point is on.
+pub fn side(from: Point, to: Point, point: Point) -> Side {
+  claim (result == :left) == (signed_area(from, to, point) > 0)
+  claim (result == :right) == (signed_area(from, to, point) < 0)
+
+  if from.x is :small(from_x)
+      and from.y is :small(from_y)
+      and to.x is :small(to_x)
+      and to.y is :small(to_y)
+      and point.x is :small(x)
+      and point.y is :small(y) {
+    area = i128(to_x - from_x) * (y - from_y) - i128(to_y - from_y) * (x - from_x)
+    return if area > 0 { :left } else if area < 0 { :right } else { :in_line }
+  }
+
+  area = doubled_area(from, to, point)
+  if area.is_zero() { :in_line } else if area.negative { :right } else { :left }
+}
+
+fn doubled_area(a: Point, b: Point, c: Point) -> big.Integer {
+  claim result.value() == signed_area(a, b, c)
+
+  x = a.x.to_big()
+  y = a.y.to_big()
+  b.x.to_big().sub(x).mul(c.y.to_big().sub(y)).sub(b.y.to_big().sub(y).mul(c.x.to_big().sub(x)))
+}
+
+// Whether the point is on the edge, which includes its ends.
+pub fn Edge.has(self, point: Point) -> Bool {
+  is_between(point.x, @from.x, @to.x)
+    and is_between(point.y, @from.y, @to.y)
+    and side(@from, @to, point) == :in_line
+}
+
+fn is_between(number: Whole, a: Whole, b: Whole) -> Bool {
+  not (number.is_below(a) and number.is_below(b))
+    and not (a.is_below(number) and b.is_below(number))
+}
+
+// Whether two edges pass through each other, at a point that's an end of neither.
+pub fn Edge.cuts(self, other: Edge) -> Bool { @separates(other) and other.separates(self) }
+
+fn Edge.separates(self, other: Edge) -> Bool {
+  (side(@from, @to, other.from), side(@from, @to, other.to)) is (:left, :right) | (:right, :left)
+}
+
+// Returns where two edges cut each other, rounded to `extra_places` more decimal places than they
+// have, and so scaled by that much more.
+pub fn Edge.cut_point(self, other: Edge, extra_places: Size) -> Point {
+  require @cuts(other)
+
+  // The cut divides this edge in the ratio of its ends' distances from the other.
+  from_weight = doubled_area(other.from, other.to, @to).abs()
+  to_weight = doubled_area(other.from, other.to, @from).abs()
+  Point {
+    x: weighted_mean(@from.x, from_weight, @to.x, to_weight, extra_places),
+    y: weighted_mean(@from.y, from_weight, @to.y, to_weight, extra_places),
+  }
+}
+
+fn weighted_mean(
+  a: Whole,
+  a_weight: big.Integer,
+  b: Whole,
+  b_weight: big.Integer,
+  extra_places: Size,
+) -> Whole {
+  total = a.to_big().mul(a_weight).add(b.to_big().mul(b_weight))
+  mean =
+    total.mul(numeral.power_of_ten(extra_places)).div_rounded(a_weight.add(b_weight), :half_even)
+  Whole.from_big(mean else panic("the weights are positive"))
+}
+
+// Whether a line from `center` that starts out due east, and turns counterclockwise, reaches `a`
+// before `b`.
+pub fn is_earlier_around(center: Point, a: Point, b: Point) -> Bool {
+  a_is_in_first_half = center.is_before(a)
+  if a_is_in_first_half != center.is_before(b) { return a_is_in_first_half }
+  side(center, a, b) == :left
+}
