@@ -1,0 +1,147 @@
+// One ring's shape: which way it runs, what it encloses, and whether it's badly drawn.
+import ./bounds { Bounds, Index }
+import ./plane { Edge, Point }
+
+// A scribbled ring can cross itself millions of times, so a search stops once it has more than
+// this.
+pub const enough_places = 10
+
+// Somewhere that a boundary needs redrawing.
+pub type Place = corner(Point) | cut(Edge, Edge)
+
+pub type Flaw = crosses_itself(List<Place>) | doubles_back(List<Place>)
+
+// Each corner is joined to the next, and the last to the first. No edge has zero length.
+pub type Ring {
+  pub readonly corners: List<Point>,
+  edge_index: Index,
+  // This means nothing if the ring has a flaw.
+  pub readonly is_counterclockwise: Bool = false,
+}
+
+// A direction in which a ring leaves or reaches a point.
+pub data Spoke { toward: Point, is_outgoing: Bool }
+
+// Takes the points of an open or a closed ring. Returns none if they're all on one line.
+pub fn Ring.through(take points: List<Point>) -> Ring? {
+  var corners = points
+  corners.dedup()
+  if corners.size > 1 and corners.first() == corners.last() { _ = corners.pop() }
+  if corners.size < 3 { return none }
+  if corners.all(corner => plane.side(corners[0], corners[1], corner) == :in_line) { return none }
+
+  boxes = List.filled_by(corners.size, at => {
+    Bounds.around(corners[at], corners[(at + 1) % corners.size])
+  })
+
+  var ring = Ring { corners, edge_index: Index(boxes) }
+
+  // Everything south of the lowest corner is outside, so the inside begins at its first spoke.
+  ring.is_counterclockwise = ring.spokes_at(ring.lowest_corner())[0].is_outgoing
+  ring
+}
+
+fn Ring.lowest_corner(self) -> Point {
+  var lowest = @corners[0]
+  for corner in @corners {
+    if corner.is_before(lowest) { lowest = corner }
+  }
+
+  lowest
+}
+
+pub fn Ring.extent(self) -> Bounds { @edge_index.extent() }
+
+// The edge that starts at corner `at`.
+pub fn Ring.edge(self, at: Size) -> Edge {
+  Edge { from: @corners[at], to: @corners[(at + 1) % @corners.size] }
+}
+
+// Returns the positions of some edges, which include all that meet the line from `a` to `b`.
+pub fn Ring.edges_near(self, a: Point, b: Point) -> List<Size> {
+  @edge_index.search(Bounds.around(a, b))
+}
+
+// Returns the ring's spokes at a point, counterclockwise from east.
+pub fn Ring.spokes_at(self, center: Point) -> List<Spoke> {
+  var spokes = List<Spoke>()
+  for at in @edges_near(center, center) {
+    edge = @edge(at)
+    if not edge.has(center) { continue }
+    if edge.to != center { spokes.push(Spoke { toward: edge.to, is_outgoing: true }) }
+    if edge.from != center { spokes.push(Spoke { toward: edge.from, is_outgoing: false }) }
+  }
+
+  spokes.sort_with((a, b) => plane.is_earlier_around(center, a.toward, b.toward))
+  spokes
+}
+
+// Whether a point that isn't on the ring is inside it, by counting the edges due east of it.
+pub fn Ring.encloses(self, point: Point) -> Bool {
+  if not @extent().meets(Bounds.around(point, point)) { return false }
+  passed = @edges_near(point, Point { x: @extent().east, y: point.y }).count(at => {
+    edge = @edge(at)
+    match (point.y.is_below(edge.from.y), point.y.is_below(edge.to.y)) {
+      (false, true) => plane.side(edge.from, edge.to, point) == :left
+      (true, false) => plane.side(edge.from, edge.to, point) == :right
+      else => false
+    }
+  })
+
+  passed % 2 == 1
+}
+
+// Returns none if the inside is on the same side of every edge. The ring may still touch itself.
+pub fn Ring.find_flaw(self) -> Flaw? {
+  var crossings = List<Place>(), revisited = List<Point>()
+  for at in 0..@corners.size {
+    edge = @edge(at)
+    var edges_here = 0
+    for other_at in @edges_near(edge.from, edge.to) {
+      other = @edge(other_at)
+      if other.has(edge.from) { edges_here += 1 }
+      if at < other_at and edge.cuts(other) { crossings.push(:cut(edge, other)) }
+      if crossings.size > enough_places { return :crosses_itself(crossings) }
+    }
+
+    if edges_here > 2 { revisited.push(edge.from) }
+  }
+
+  var retraced = List<Place>()
+  for center in distinct(revisited) {
+    spokes = @spokes_at(center)
+    if has_overlap(center, spokes) {
+      retraced.push(:corner(center))
+    } else if not takes_turns(spokes) {
+      crossings.push(:corner(center))
+    }
+  }
+
+  if not crossings.is_empty() { return :crosses_itself(crossings) }
+  if not retraced.is_empty() { return :doubles_back(retraced) }
+  none
+}
+
+fn has_overlap(center: Point, spokes: [Spoke]) -> Bool {
+  for at in 1..spokes.size {
+    if not plane.is_earlier_around(center, spokes[at - 1].toward, spokes[at].toward) { return true }
+  }
+
+  false
+}
+
+// Where a ring only touches itself, inside and outside take turns around the point, and so its
+// spokes go in and out by turns.
+fn takes_turns(spokes: [Spoke]) -> Bool {
+  for at in 1..spokes.size {
+    if spokes[at - 1].is_outgoing == spokes[at].is_outgoing { return false }
+  }
+
+  true
+}
+
+pub fn distinct(take points: List<Point>) -> List<Point> {
+  points.sort_with((a, b) => a.is_before(b))
+  points.dedup()
+  points
+}
