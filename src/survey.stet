@@ -1,0 +1,72 @@
+// Compares all of one feature's rings, which are named by their positions.
+import ./bounds
+import ./plane { Point }
+import ./relation { Relation }
+import ./ring { Place, Ring }
+
+// A reason that a feature has to be redrawn.
+pub type Fault =
+  | no_area(Size)
+  | crosses_itself(Size, List<Place>)
+  | doubles_back(Size, List<Place>)
+  | crossing(Size, Size, List<Place>)
+  | same_area(Size, Size)
+
+// Both lists have an item for each ring. `containers` holds all the rings that it's inside.
+pub data Layout { is_counterclockwise: List<Bool>, containers: List<List<Size>> }
+
+pub type Survey = sound(Layout) | faulty(List<Fault>)
+
+data Shape { position: Size, ring: Ring, has_flaw: Bool }
+
+pub fn survey(take outlines: List<List<Point>>) -> Survey {
+  var containers = List.filled(outlines.size, List<Size>()), faults = List<Fault>()
+  shapes = trace_shapes(outlines, edit faults)
+  for (first_at, second_at) in bounds.meeting_pairs(shapes.map(shape => shape.ring.extent())) {
+    first = shapes[first_at].position
+    second = shapes[second_at].position
+    match compare(shapes[first_at], shapes[second_at]) {
+      :apart => {}
+      :first_inside => containers[first].push(second)
+      :second_inside => containers[second].push(first)
+      :same_area => faults.push(:same_area(first, second))
+      :crossing(places) => faults.push(:crossing(first, second, places))
+    }
+  }
+
+  if not faults.is_empty() { return :faulty(faults) }
+  :sound(Layout {
+    is_counterclockwise: shapes.map(shape => shape.ring.is_counterclockwise),
+    containers,
+  })
+}
+
+// Returns the rings that have an area, and adds the faults that each ring has by itself.
+fn trace_shapes(take outlines: List<List<Point>>, edit faults: List<Fault>) -> List<Shape> {
+  var shapes = List<Shape>()
+  for position, points in take outlines {
+    traced = Ring.through(points) else {
+      faults.push(:no_area(position))
+      continue
+    }
+
+    flaw = traced.find_flaw()
+    match flaw {
+      some(:crosses_itself(places)) => faults.push(:crosses_itself(position, places))
+      some(:doubles_back(places)) => faults.push(:doubles_back(position, places))
+      none => {}
+    }
+
+    shapes.push(Shape { position, ring: traced, has_flaw: flaw is not none })
+  }
+
+  shapes
+}
+
+fn compare(first: Shape, second: Shape) -> Relation {
+  if not first.has_flaw and not second.has_flaw { return relation.relate(first.ring, second.ring) }
+
+  // A flawed ring has no clear inside, but whoever redraws it should hear what else it cuts.
+  cuts = relation.find_cuts(first.ring, second.ring)
+  if cuts.is_empty() { :apart } else { :crossing(cuts) }
+}
