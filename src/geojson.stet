@@ -1,0 +1,125 @@
+// Reads a map's features and their rings.
+import ./numeral { Numeral }
+import ./source { Value }
+
+// `written` is the whole array. `rest` has the altitude and any other numbers after x and y.
+pub data Position { written: Str, x: Numeral, y: Numeral, rest: List<Numeral> }
+
+// A Polygon or a MultiPolygon. Its rings are in the file's order, however they were nested.
+pub data Area { kind: Value, is_multi: Bool, coordinates: Value, rings: List<List<Position>> }
+
+// `geometry` is none if the member is missing. `id` and `name` help a person to find the feature.
+pub data Feature { whole: Value, geometry: Value?, id: Value? = none, name: Value? = none }
+
+pub data NotGeoJson {}
+
+// Why a feature's rings can't be read.
+pub table Malformed   | message: Str {
+  no_geometry         | "it has no geometry"
+  unknown_type        | "its geometry isn't one of GeoJSON's types"
+  no_geometries       | "its GeometryCollection has no list of geometries"
+  no_coordinates      | "its coordinates aren't lists of points"
+  bad_position        | "one of its points isn't a list of two or more numbers"
+  number_out_of_reach | "a coordinate has a digit more than 1,100 places from the decimal point"
+  too_deep            | "its geometry is nested more than 100 levels deep"
+}
+
+table Kind            | name_in_file: Str {
+  feature_collection  | "FeatureCollection"
+  feature             | "Feature"
+  geometry_collection | "GeometryCollection"
+  polygon             | "Polygon"
+  multi_polygon       | "MultiPolygon"
+  point               | "Point"
+  multi_point         | "MultiPoint"
+  line_string         | "LineString"
+  multi_line_string   | "MultiLineString"
+}
+
+fn kind_of(members: Map<Text, Value>) -> Kind? {
+  name = try (try members.get("type")).as_text()
+  Kind.all.first_where(kind => kind.name_in_file == name)
+}
+
+// A geometry by itself counts as a feature.
+pub fn read_features(root: Value) -> List<Feature> {
+  members = root.members() else fail NotGeoJson {}
+  match kind_of(members) else fail NotGeoJson {} {
+    :feature_collection => {
+      features = members.get("features")?.items() else fail NotGeoJson {}
+      features.map(feature => read_feature(feature))
+    }
+    :feature => [read_feature(root)]
+    else => [Feature { whole: root, geometry: root }]
+  }
+}
+
+fn read_feature(whole: Value) -> Feature {
+  members = whole.members() else return Feature { whole, geometry: none }
+  var feature = Feature { whole, geometry: members.get("geometry"), id: members.get("id") }
+  for key, value in members.get("properties")?.members() else Map() {
+    if key.bytes.equals_no_case_ascii("name") { feature.name = value }
+  }
+
+  feature
+}
+
+// Returns the areas that have rings, in the file's order.
+pub fn Feature.read_areas(self) -> List<Area> {
+  geometry = @geometry else fail Malformed.no_geometry
+  areas_in(geometry) catch TooDeep(_) { fail Malformed.too_deep }
+}
+
+fn areas_in(geometry: Value) -> List<Area> {
+  max_depth 100
+
+  if geometry.is_null() { return [] }
+  members = geometry.members() else fail Malformed.unknown_type
+  kind = kind_of(members) else fail Malformed.unknown_type
+  match kind {
+    :polygon | :multi_polygon => {
+      coordinates = members.get("coordinates") else fail Malformed.no_coordinates
+      rings = rings_in(coordinates)
+      if rings.is_empty() { return [] }
+      [Area { kind: members["type"], is_multi: kind == :multi_polygon, coordinates, rings }]
+    }
+    :geometry_collection => {
+      parts = members.get("geometries")?.items() else fail Malformed.no_geometries
+      parts.flat_map(part => areas_in(part))
+    }
+    :point | :multi_point | :line_string | :multi_line_string => []
+    :feature | :feature_collection => fail Malformed.unknown_type
+  }
+}
+
+// A ring is a list of positions at any depth, since a missing or an extra pair of brackets is one
+// of the ways to nest rings wrongly.
+fn rings_in(list: Value) -> List<List<Position>> {
+  max_depth 100
+
+  items = list.items() else fail Malformed.no_coordinates
+  if items.any(item => looks_like_position(item)) {
+    return [items.map(item => read_position(item))]
+  }
+
+  items.flat_map(item => rings_in(item))
+}
+
+fn looks_like_position(value: Value) -> Bool {
+  value.is_array() and value.written()[1..].trim_start()[0] is not '[' | ']'
+}
+
+fn read_position(value: Value) -> Position {
+  items = value.items() else fail Malformed.bad_position
+  if items.size < 2 or not items.all(item => item.is_number()) { fail Malformed.bad_position }
+  Position {
+    written: value.written(),
+    x: read_number(items[0]),
+    y: read_number(items[1]),
+    rest: items[2..].map(item => read_number(item)),
+  }
+}
+
+fn read_number(value: Value) -> Numeral {
+  Numeral.parse(value.written()) else fail Malformed.number_out_of_reach
+}

@@ -1,0 +1,49 @@
+// Returns the rings of a feature with this geometry, each as its positions' text.
+fn rings_of(geometry: Str) -> List<Text> {
+  document = `{"type":"Feature","geometry":` + geometry + "}"
+  areas = read_features(source.parse(document))[0].read_areas()
+  areas.flat_map(area => area.rings.map(ring => ring.map(position => position.written).join("")))
+}
+
+fn polygon(coordinates: Str) -> Text { `{"coordinates":` + coordinates + `,"type":"Polygon"}` }
+
+test "rings are found at any depth" {
+  ring = "[[0,0], [ 1.0,0,7 ],[1,1]]"
+  expect rings_of(polygon(each("{ring}", "[{ring}]", "[[{ring}]]", "[[], [[{ring}, [ ]]]]")))
+    == ["[0,0][ 1.0,0,7 ][1,1]"]
+}
+
+test "a collection's polygons are all read" {
+  inner = `{"type":"GeometryCollection","geometries":[` + polygon("[[[2,2]]]") + "]}"
+  parts = [polygon("[[[1,1]]]"), `{"type":"LineString","coordinates":[[5,5],[6,6]]}`, inner]
+  expect rings_of(`{"type":"GeometryCollection","geometries":[` + parts.join(",") + "]}")
+    == ["[1,1]", "[2,2]"]
+}
+
+expect rings_of("null") == []
+expect rings_of(polygon("[]")) == []
+
+test "each kind of damage is named" {
+  expect rings_of(each("7", "\{}", `{"type":"polygon"}`, `{"type":"Feature"}`)) fails :unknown_type
+  expect rings_of(`{"type":"GeometryCollection"}`) fails :no_geometries
+  expect rings_of(`{"type":"Polygon"}`) fails :no_coordinates
+  expect rings_of(polygon(each("null", "[1,2]"))) fails :no_coordinates
+  expect rings_of(
+    polygon(each("[[[1]]]", `[[["1","2"]]]`, "[[[],[1,2]]]", "[[[1,2],3]]"))
+  ) fails :bad_position
+  expect rings_of(polygon("[[[1e-5000,2]]]")) fails :number_out_of_reach
+  expect rings_of(polygon("[".repeat(500) + "]".repeat(500))) fails :too_deep
+}
+
+test "a feature has an id and a name, if the file gives them" {
+  document = `{"features":[{"id":7,"properties":{"NAME":"Elm"}},null],"type":"FeatureCollection"}`
+  features = read_features(source.parse(document))
+  expect features.map(feature => (feature.id?.written(), feature.name?.written()))
+    == [(some("7"), some(`"Elm"`)), (none, none)]
+  expect features[each(0, 1)].read_areas() fails :no_geometry
+}
+
+test "other JSON isn't a map" {
+  document = each("[]", "\{}", `{"type":"Topology"}`, `{"type":"FeatureCollection","features":3}`)
+  expect read_features(source.parse(document)) fails NotGeoJson {}
+}
