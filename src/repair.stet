@@ -1,0 +1,117 @@
+// Rebuilds one feature's polygons, or says why it can't.
+import ./geojson { Area, Feature, Malformed, Position }
+import ./nesting { Role }
+import ./numeral { Places }
+import ./plane { Point }
+import ./source { Patch }
+import ./survey { Fault, Layout }
+
+// Only a repair has patches, so every other feature stays as it was. The points in `faults` are
+// scaled by 10^`places`.
+pub type Outcome =
+  | unchanged
+  | repaired(List<Patch>)
+  | needs_redrawing(faults: List<Fault>, places: Places)
+  | unreadable(Malformed)
+
+pub fn repair(feature: Feature) -> Outcome {
+  areas = feature.read_areas() catch problem { return :unreadable(problem) }
+  var rings = List<[Position]>(), places: Places = 0
+  for area in areas {
+    for ring in area.rings {
+      rings.push(ring)
+      for position in ring {
+        places = max(places, max(position.x.places(), position.y.places()))
+      }
+    }
+  }
+
+  outlines = rings.map(ring => {
+    ring.map(position => Point { x: position.x.scaled(places), y: position.y.scaled(places) })
+  })
+
+  match survey.survey(outlines) {
+    :faulty(faults) => :needs_redrawing(faults, places)
+    :sound(layout) => rebuild(areas, rings, layout)
+  }
+}
+
+// `rings` holds each area's rings in turn. A polygon goes to the area that had its boundary.
+fn rebuild(areas: [Area], rings: [[Position]], layout: Layout) -> Outcome {
+  roles = nesting.assign_roles(layout.containers)
+  is_backward =
+    List.filled_by(rings.size, at => runs_backward(roles[at], layout.is_counterclockwise[at]))
+  var patches = List<Patch>(), first_ring = 0
+  for area in areas {
+    var polygons = List<Text>()
+    for at in first_ring..first_ring + area.rings.size {
+      :boundary(holes) = roles[at] else continue
+      members = [at] + holes
+      polygons.push(array_of(members.map(ring => write_ring(rings[ring], is_backward[ring]))))
+    }
+
+    patches.append(patches_for(area, polygons))
+    first_ring += area.rings.size
+  }
+
+  if patches.is_empty() { return :unchanged }
+  patches.sort_by(patch => patch.from)
+  :repaired(patches)
+}
+
+// RFC 7946 has boundaries run counterclockwise, and holes clockwise.
+fn runs_backward(role: Role, is_counterclockwise: Bool) -> Bool {
+  if role is :hole { is_counterclockwise } else { not is_counterclockwise }
+}
+
+fn is_closed(ring: [Position]) -> Bool {
+  first = ring[0]
+  last = ring[ring.size - 1]
+  first.x == last.x and first.y == last.y and first.rest == last.rest
+}
+
+// Closes a ring, and turns it around if it's backward.
+fn mend_ring(ring: [Position], is_backward: Bool) -> List<Position> {
+  require not ring.is_empty()
+
+  claim is_closed(result)
+
+  // The only point that's ever added is a copy of the first, to close an open ring.
+  claim result.size == ring.size + if is_closed(ring) { 0 } else { 1 }
+  claim every at in 0..result.size {
+    result[if is_backward { result.size - 1 - at } else { at }].written
+      == ring[if at < ring.size { at } else { 0 }].written
+  }
+
+  var mended = copy ring
+  if not is_closed(ring) { mended.push(ring[0]) }
+  if is_backward { mended.reverse() }
+  mended
+}
+
+fn write_ring(ring: [Position], is_backward: Bool) -> Text {
+  array_of(mend_ring(ring, is_backward).map(position => without_spaces(position.written)))
+}
+
+// There are none if the area is right already.
+fn patches_for(area: Area, polygons: [Text]) -> List<Patch> {
+  var patches = List<Patch>()
+  if not area.is_multi and polygons.size > 1 {
+    patches.push(area.kind.replaced_by(`"MultiPolygon"`))
+  }
+
+  coordinates = if not area.is_multi and polygons is [only] { only } else { array_of(polygons) }
+  if coordinates != without_spaces(area.coordinates.written()) {
+    patches.push(area.coordinates.replaced_by(coordinates))
+  }
+
+  patches
+}
+
+fn array_of(items: [Text]) -> Text { "[{items.join(",")}]" }
+
+fn without_spaces(numbers: Str) -> Text {
+  var compact = ""
+  for word in numbers.words() { compact.add(word) }
+  compact
+}
