@@ -1,0 +1,81 @@
+// The report, which tells a person what to redraw and where.
+import printf
+import ./geojson { Feature }
+import ./numeral { Places }
+import ./plane { Point }
+import ./repair { Outcome }
+import ./ring { Place, enough_places }
+import ./survey { Fault }
+
+// In degrees, this is about a centimeter.
+const least_places_for_a_cut = 7
+
+pub type Report { details: Text = "", repaired: Size = 0, unchanged: Size = 0, left: Size = 0 }
+
+pub fn Report.new() -> Report { Report {} }
+
+// Features have to be added in the file's order. `line` is where this one starts.
+pub fn Report.add(edit self, feature: Feature, line: Int, outcome: Outcome) {
+  match outcome {
+    :unchanged => @unchanged += 1
+    :repaired(_) => @repaired += 1
+    :unreadable(problem) => {
+      @left += 1
+      @details.add("{title(feature, @total(), line)} can't be read: {problem.message}\n")
+    }
+    :needs_redrawing(faults, places) => {
+      @left += 1
+      @details.add("{title(feature, @total(), line)} needs redrawing:\n")
+      for fault in faults { @details.add("  {describe(fault, places)}\n") }
+    }
+  }
+}
+
+pub fn Report.has_problems(self) -> Bool { @left > 0 }
+
+pub fn Report.summary(self) -> Text {
+  features = @total().with_noun("feature", "features")
+  "{features}: {@repaired} repaired, {@unchanged} needed no repair, {@left} reported and left as is"
+}
+
+// The whole report, without a final line break.
+pub fn Report.text(self) -> Text { @details + @summary() }
+
+fn Report.total(self) -> Int { @repaired + @unchanged + @left }
+
+fn title(feature: Feature, number: Int, line: Int) -> Text {
+  var clues = List<Text>()
+  if feature.name is some(name) { clues.push("name {name.written()}") }
+  if feature.id is some(id) { clues.push("id {id.written()}") }
+  clues.push("line {line}")
+  "Feature {number} ({printf.replace_control_chars(clues.join(", "))})"
+}
+
+fn describe(fault: Fault, places: Places) -> Text {
+  match fault {
+    :no_area(at) => "ring {at + 1} encloses no area"
+    :crosses_itself(at, spots) => "ring {at + 1} crosses itself at {list(spots, places)}"
+    :doubles_back(at, spots) => "ring {at + 1} doubles back on itself at {list(spots, places)}"
+    :crossing(a, b, spots) => "ring {a + 1} crosses ring {b + 1} at {list(spots, places)}"
+    :same_area(a, b) => "rings {a + 1} and {b + 1} enclose the same area"
+  }
+}
+
+fn list(spots: [Place], places: Places) -> Text {
+  listed = spots.first_items(enough_places).map(spot => locate(spot, places)).join(", ")
+  if spots.size > enough_places { "{listed} and more places" } else { listed }
+}
+
+fn locate(spot: Place, places: Places) -> Text {
+  match spot {
+    :corner(point) => write_point(point, places)
+    :cut(edge, other) => {
+      extra_places = max(least_places_for_a_cut - places, 0)
+      write_point(edge.cut_point(other, extra_places), places + extra_places)
+    }
+  }
+}
+
+fn write_point(point: Point, places: Size) -> Text {
+  "[{numeral.format(point.x.to_big(), places)}, {numeral.format(point.y.to_big(), places)}]"
+}
