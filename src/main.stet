@@ -1,6 +1,4 @@
-// ringfix MAP
-//
-// Prints the repaired map, and prints the report on standard error.
+// ringfix MAP [--out FILE] [--report FILE]
 import cli
 import io
 import json
@@ -11,10 +9,14 @@ import ./geojson
 // Repairs the nesting of a GeoJSON map's polygons, and reports the boundaries that need redrawing.
 // Exits with 1 if any feature was reported and left as it was.
 data Options {
-  map: cli.File,  // the GeoJSON file to read
+  map: cli.File,      // the GeoJSON file to read
+  out: cli.File?,     // save the repaired map here, instead of printing it
+  report: cli.File?,  // save the report here, instead of printing it on standard error
 }
 
-Options is cli.Cli { map as "MAP" }
+Options is cli.Cli { map as "MAP", out as "-o --out", report as "-r --report" }
+
+const outputs_clash = "--out and --report are the same file"
 
 // The ways that a run can fail. Each one holds the message for the user.
 type Failure = bad_input(Text) | write_failed(Text)
@@ -29,13 +31,34 @@ fn read_and_fix(map: Path) -> Fixed {
   }
 }
 
+fn refuse_same_file(first: cli.File?, second: cli.File?, message: Str) {
+  (some(a), some(b)) = (first, second) else return
+  is_same = io.is_same_file(a.path(), b.path()) catch e { fail Failure.bad_input("{e}") }
+  if is_same { fail Failure.bad_input(message) }
+}
+
+fn write(file: cli.File?, contents: [u8], what: Str) {
+  io.save_or_print(file?.path(), add => add(contents)) catch e {
+    fail Failure.write_failed("couldn't write the {what}: {e}")
+  }
+}
+
 fn run(options: Options) -> u8 {
+  refuse_same_file(options.map, options.out, "--out would overwrite the original map")
+  refuse_same_file(options.map, options.report, "--report would overwrite the original map")
+  refuse_same_file(options.out, options.report, outputs_clash)
   fixed = read_and_fix(options.map.path())
-  io.with_stdout(add => add(fixed.map)) catch e {
-    fail Failure.write_failed("couldn't write the map: {e}")
+
+  // The report is saved first, so that a new map is never found beside an old report.
+  if options.report is not none {
+    write(options.report, "{fixed.report.text()}\n", "report")
+
+    // Two names can only be seen to clash once their file exists.
+    refuse_same_file(options.out, options.report, outputs_clash)
   }
 
-  io.print_error(fixed.report.text())
+  write(options.out, fixed.map, "map")
+  io.print_error(if options.report is none { fixed.report.text() } else { fixed.report.summary() })
   if fixed.report.has_problems() { 1 } else { 0 }
 }
 

@@ -1,5 +1,5 @@
 // These tests run the real main on a simulated machine.
-import server/scenarios { CommandResult, run_command, write_file }
+import server/scenarios { CommandResult, check_all_or_nothing, read_file, run_command, write_file }
 
 const zones: [u8] = embed "../examples/zones.geojson"
 
@@ -58,5 +58,48 @@ test "a file that isn't a map is refused" with scenarios {
     write_file("x", "[]")
     expect run_command("x")
       == refusal("the map must be a GeoJSON FeatureCollection, Feature or geometry")
+  })
+}
+
+test "the map and the report can be saved, and a second repair changes nothing" with scenarios {
+  summary = "{report.lines()[2]}\n"
+  with_tool(() => {
+    expect run_command("zones --out fixed --report todo")
+      == CommandResult { exit_code: 1, stderr: summary }
+    expect read_file("fixed") == repaired_zones() and read_file("todo") == report
+    expect run_command("fixed").stdout == repaired_zones()
+  })
+}
+
+test "the original map is never overwritten" with scenarios {
+  option = each("--out", "--report")
+  with_tool(() => {
+    expect run_command("zones {option} ./zones")
+      == refusal("{option} would overwrite the original map")
+    expect read_file("zones") == zones.utf8_lossy()
+  })
+}
+
+test "the map never overwrites the report" with scenarios {
+  with_tool(() => {
+    for _ in 0..2 {
+      expect run_command("zones -o both -r ./both") == refusal(outputs_clash)
+      expect read_file("both") == report
+    }
+  })
+}
+
+test "no map is written if its report can't be" with scenarios {
+  with_tool(() => {
+    expect run_command("zones -o fixed -r nowhere/todo").exit_code == 3
+    expect read_file("fixed") is none
+  })
+}
+
+test "whatever fails, the saved map is the old one or the new one" with scenarios {
+  with_tool(() => {
+    write_file("open", `{"type":"Polygon","coordinates":[[[0,0],[0,1],[1,1]]]}`)
+    write_file("fixed", "last week's map")
+    check_all_or_nothing("open --out fixed")
   })
 }

@@ -28,6 +28,15 @@ expect_exit 1 "$PROGRAM" crossed
 cmp crossed out
 expect_text err 'ring 1 crosses itself at [1, 1]'
 
+expect_exit 1 "$PROGRAM" -o fixed --report=report crossed
+cmp crossed fixed
+expect_text report 'ring 1 crosses itself at [1, 1]'
+
+cp open original
+ln -s open link
+expect_exit 2 "$PROGRAM" open --out link
+cmp original open
+
 expect_exit 2 "$PROGRAM" missing
 expect_text err 'no such file or folder'
 
