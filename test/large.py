@@ -1,0 +1,59 @@
+#!/usr/bin/env python3
+"""Runs maps that would take minutes or hours if every two edges or rings were compared."""
+import json
+import math
+import os
+import random
+import subprocess
+import time
+
+
+def circle(radius, count, places=7):
+    return [[round(radius * math.cos(2 * math.pi * at / count), places),
+             round(51 + radius * math.sin(2 * math.pi * at / count), places)] for at in range(count)]
+
+
+def square(x, y, size):
+    return [[x, y], [x + size, y], [x + size, y + size], [x, y + size]]
+
+
+def closed(ring):
+    return ring + ring[:1]
+
+
+def run(name, features, exit_code=0):
+    """Takes each feature's rings, and returns each one's repaired polygons, and the report."""
+    with open("map", "w") as file:
+        file.write(json.dumps({"type": "FeatureCollection", "features": [
+            {"type": "Feature", "geometry": {"type": "MultiPolygon", "coordinates": [rings]}}
+            for rings in features]}))
+    start = time.monotonic()
+    done = subprocess.run([os.environ["PROGRAM"], "map"], capture_output=True, text=True, timeout=60)
+    print(f"{name}: {time.monotonic() - start:.1f} s")
+    assert done.returncode == exit_code, done.stderr
+    return [f["geometry"]["coordinates"] for f in json.loads(done.stdout)["features"]], done.stderr
+
+
+rng = random.Random(1)
+
+zone = circle(1, 500_000)
+parks = [square(x / 512 - 0.25, 51 + y / 512, 1 / 1024) for x in range(250) for y in range(200)]
+rng.shuffle(parks)
+assert run("a long boundary with many parks", [parks + [zone]])[0] \
+    == [[[closed(zone)] + [closed(park)[::-1] for park in parks]]]
+
+blocks = [square(at, 0, 1) for at in range(50_000)]
+assert run("many features", [[block] for block in blocks])[0] == [[[closed(b)]] for b in blocks]
+
+zone = circle(1, 100_000, places=25)
+half = zone[:50_000]
+assert run("a long shared boundary, in many digits", [[half, zone]])[0] \
+    == [[[closed(zone), closed(half)[::-1]]]]
+
+nested = [square(-at, -at, 2 * at) for at in range(1000, 0, -1)]
+assert run("deep nesting", [nested])[0] \
+    == [[[closed(nested[at]), closed(nested[at + 1])[::-1]] for at in range(0, 1000, 2)]]
+
+rng.shuffle(zone)
+maps, report = run("points in no order", [[zone]], exit_code=1)
+assert maps == [[[zone]]] and "crosses itself" in report and "and more places" in report
