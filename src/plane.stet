@@ -70,7 +70,7 @@ fn Edge.separates(self, other: Edge) -> Bool {
 // Returns where two edges cut each other, rounded to `extra_places` more decimal places than they
 // have, and so scaled by that much more.
 pub fn Edge.cut_point(self, other: Edge, extra_places: Size) -> Point {
-  require @cuts(other)
+  if not @cuts(other) { panic("the edges don't cut each other") }
 
   // The cut divides this edge in the ratio of its ends' distances from the other.
   from_weight = doubled_area(other.from, other.to, @to).abs()
