@@ -15,6 +15,9 @@ pub type Outcome =
   | unreadable(Malformed)
 
 pub fn repair(feature: Feature) -> Outcome {
+  // A feature is only changed if its rings were surveyed, and no fault was found.
+  claim if result is :repaired(_) { last survey.survey returned :sound(_) }
+
   areas = feature.read_areas() catch problem { return :unreadable(problem) }
   var rings = List<[Position]>(), places: Places = 0
   for area in areas {
