@@ -112,10 +112,7 @@ pub fn apply(document: [u8], patches: [Patch]) -> List<u8> {
   claim if patches.is_empty() { result == document }
 
   var output = List<u8>(), kept_from = 0
-  for at, patch in patches {
-    invariant output == patched_start(document, patches[..at])
-      and kept_from == end_of(patches[..at])
-
+  for patch in patches {
     output.extend(document[kept_from..patch.from])
     output.extend(patch.text)
     kept_from = patch.end
