@@ -18,3 +18,27 @@
 4. In a repaired zone every ring is closed, boundaries run counterclockwise and holes run clockwise.
 5. A zone with crossing rings is reported and left as it was, however slight the crossing.
 6. The contractor's file is never overwritten.
+
+## Other rules
+- The map is UTF-8 JSON of under 1 GiB: a FeatureCollection, a Feature or a bare geometry.
+- Coordinates are points on a flat plane, with no tolerance and no wrapping at the antimeridian.
+  Altitudes are kept, and play no part in nesting.
+- A ring is closed if its first and last points have equal numbers, altitude included, however they're
+  spelled. Otherwise its first point is repeated at the end. Repeated points are kept.
+- Rings are found under too many or too few brackets. A list with no points is dropped when its
+  polygon has other rings. A polygon with no rings at all is left alone.
+- Polygons are in the order of their boundaries in the file, and each one's holes are in the file's
+  order too. An island in a hole is a polygon of its own.
+- A Polygon that turns out to be several becomes a MultiPolygon. A MultiPolygon stays one.
+- Repaired coordinates are written on one line with no spaces. Ones that were right keep their layout.
+- All the polygons in a GeometryCollection are nested together. Each rebuilt polygon goes to the member
+  that had its boundary, and a member that had only holes is left with empty coordinates.
+- Points, lines, null geometries and `bbox` members are left alone.
+- A feature that can't be read is reported and left as it was, and the others are still repaired. That
+  includes a coordinate with a digit more than 1,100 places from the decimal point, and a geometry
+  nested more than 100 levels deep.
+- If an object repeats a member's name, the last one counts, and both are kept.
+- The report has a line for each faulty ring or pair of rings, with up to ten places, which may not be
+  all of them. A place between corners is rounded to seven decimals, or to the feature's own if it has
+  more. A ring that's faulty by itself is only reported against another where their edges cut.
+- With `--report`, the report is saved before the map, and its last line goes to standard error too.
