@@ -1,4 +1,5 @@
 import random
+import ./plane { Edge }
 import ./shapes { point, points }
 
 fn survey_of(rings: [Str]) -> Survey { survey(rings.map(written => points(written))) }
@@ -86,8 +87,57 @@ fn is_well_drawn(drawing: [Spot]) -> Bool {
   windings.size == 2 and (windings.has(1) or windings.has(-1)) and not is_retraced(drawing)
 }
 
+fn spot_at(corner: Point) -> Spot {
+  (:small(x), :small(y)) = (corner.x, corner.y) else panic("the grid is small")
+  Spot { x, y }
+}
+
+fn turn(a: Spot, b: Spot, c: Spot) -> Int { (b.x - a.x) * (c.y - a.y) - (b.y - a.y) * (c.x - a.x) }
+
+fn passes_through(drawing: [Spot], spot: Spot) -> Bool {
+  sides_of(drawing).any(((from, to)) => {
+    turn(from, to, spot) == 0
+      and (from.x - spot.x) * (to.x - spot.x) + (from.y - spot.y) * (to.y - spot.y) <= 0
+  })
+}
+
+fn is_cut(first: [Spot], edge: Edge, second: [Spot], other: Edge) -> Bool {
+  (a, b, c, d) = (spot_at(edge.from), spot_at(edge.to), spot_at(other.from), spot_at(other.to))
+  sides_of(first).has((a, b))
+    and sides_of(second).has((c, d))
+    and turn(a, b, c) * turn(a, b, d) < 0
+    and turn(c, d, a) * turn(c, d, b) < 0
+}
+
+fn are_on_both(places: [Place], first: [Spot], second: [Spot]) -> Bool {
+  not places.is_empty() and places.all(place => match place {
+    :corner(at) => passes_through(first, spot_at(at)) and passes_through(second, spot_at(at))
+    :cut(edge, other) => is_cut(first, edge, second, other) or is_cut(second, edge, first, other)
+  })
+}
+
+fn is_located(fault: Fault, drawings: [List<Spot>]) -> Bool {
+  match fault {
+    :no_area(_) | :same_area(_, _) => true
+    :crosses_itself(at, places) | :doubles_back(at, places) =>
+      are_on_both(places, drawings[at], drawings[at])
+    :crossing(first, second, places) => are_on_both(places, drawings[first], drawings[second])
+  }
+}
+
+// Also checks that each place that's reported is on the rings that are named.
 fn survey_drawings(drawings: [List<Spot>]) -> Survey {
-  survey(drawings.map(drawing => drawing.map(spot => point(spot.x, spot.y))))
+  found = survey(drawings.map(drawing => drawing.map(spot => point(spot.x, spot.y))))
+  if found is :faulty(faults) {
+    for fault in faults { expect is_located(fault, drawings) }
+  }
+
+  found
+}
+
+test "among many rings, well drawn or not, each place is on the rings that are named" (seed: u64) {
+  var rng = random.new(seed)
+  _ = survey_drawings(List.filled_by(12, _ => random_drawing(edit rng)))
 }
 
 test "one ring is judged as painting it would" {
