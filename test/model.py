@@ -2,6 +2,7 @@
 """Compares the built program's whole output, and its report, with a slow model's, on random maps."""
 import itertools
 import json
+import math
 import os
 import random
 import re
@@ -64,7 +65,7 @@ def find_faults(rings):
 
 
 def repair(rings):
-    """Returns the polygons that rings without faults should make."""
+    """Returns the polygons that rings without faults should make, by their boundaries' positions."""
     everyone = range(len(rings))
     around = [[other for other in everyone if ground.relation(ring, rings[other]) == "inside"]
               for ring in rings]
@@ -74,19 +75,44 @@ def repair(rings):
         ring = rings[at] if rings[at][0] == rings[at][-1] else rings[at] + rings[at][:1]
         return ring if (ground.doubled_area(ring) > 0) == (depths[at] % 2 == 0) else ring[::-1]
 
-    return [[mended(at)] + [mended(hole) for hole in everyone
-                            if at in around[hole] and depths[hole] == depths[at] + 1]
-            for at in everyone if depths[at] % 2 == 0]
+    seen["a hole in an island"] += max(depths) >= 3
+    return {at: [mended(at)] + [mended(hole) for hole in everyone
+                                if at in around[hole] and depths[hole] == depths[at] + 1]
+            for at in everyone if depths[at] % 2 == 0}
 
 
-def random_ring():
-    size = rng.randint(1, 6)
-    west, south = (rng.choice([(6 - size) // 2, rng.randint(0, 6 - size)]) for _ in "xy")
+def random_ring(grid=6):
+    size = rng.randint(1, grid)
+    west, south = (rng.choice([(grid - size) // 2, rng.randint(0, grid - size)]) for _ in "xy")
     if rng.random() < 0.5:
         ring = [(0, 0), (size, 0), (size, size), (0, size)][::rng.choice([1, -1])]
     else:
         ring = [(rng.randint(0, size), rng.randint(0, size)) for _ in range(rng.choice([3, 3, 4, 7]))]
     return tuple((west + x, south + y) for x, y in ring + ring[:rng.randint(0, 1)])
+
+
+def with_more_corners(ring):
+    """Returns the same shape from another start, with each point of the grid that it passes."""
+    points = []
+    for (ax, ay), (bx, by) in ground.edges(ring):
+        count = math.gcd(bx - ax, by - ay)
+        for step in range(count):
+            point = (ax + (bx - ax) * step // count, ay + (by - ay) * step // count)
+            points += [point] * rng.choice([1, 1, 1, 2])
+    start = rng.randrange(len(points))
+    return tuple(points[start:] + points[:start])
+
+
+def crowd():
+    """Returns many rings that don't cross, and sometimes one among them that may."""
+    rings = []
+    for ring in (random_ring(grid=9) for _ in range(60)):
+        if not ring_fault(0, ring) and not any(pair_fault(0, ring, 0, other) for other in rings):
+            rings.append(ring)
+    rings = [with_more_corners(ring) if rng.random() < 0.2 else ring for ring in rings]
+    if rng.random() < 0.3:
+        rings.insert(rng.randrange(len(rings)), random_ring(grid=9))
+    return rings
 
 
 # Each keeps the grid's shapes and directions. The last ones are beyond floats, and beyond 64 bits.
@@ -99,12 +125,79 @@ SPELLINGS = [
 ]
 
 
-def written(number, polygons, spell):
-    coordinates = ",".join(
-        "[" + ",".join("[" + ",".join(spell(*point) for point in ring) + "]" for ring in polygon) + "]"
-        for polygon in polygons)
-    geometry = '{"type":"MultiPolygon","coordinates":[' + coordinates + "]}"
-    return f'{{"type":"Feature", "properties":{{"km":{number}.10}}, "geometry":{geometry}}}'
+def nested(items, spell):
+    """Writes lists of points, or lists of those, with no spaces."""
+    return "[" + ",".join(spell(*item) if item and isinstance(item[0], int) else nested(item, spell)
+                          for item in items) + "]"
+
+
+def split_up(items):
+    ends = sorted(rng.sample(range(1, len(items)), rng.randint(0, min(2, len(items) - 1))))
+    return [items[start:end] for start, end in zip([0] + ends, ends + [len(items)])]
+
+
+# From here on, a piece of the map is a pair: its text as it's given, and as it's expected back.
+def kept(text):
+    return text, text
+
+
+def space():
+    return rng.choice(["", "", "", " ", "\t", "\n", "\r\n  "])
+
+
+def bracketed(brackets, pieces):
+    gaps = [(space(), space()) for _ in pieces]
+    return tuple(brackets[0] + ",".join(before + piece[side] + after
+                                        for piece, (before, after) in zip(pieces, gaps)) + brackets[1]
+                 for side in (0, 1))
+
+
+def json_object(**members):
+    pieces = []
+    for name, value in rng.sample(list(members.items()), len(members)):
+        if rng.random() < 0.05:
+            pieces.append(kept(f'"{name}":{DECOY}'))  # The last member with a name is the one that counts.
+        label = f'"{name}"{space()}:{space()}'
+        pieces.append((label + value[0], label + value[1]))
+    return bracketed("{}", pieces)
+
+
+# These look like polygons in need of repair, but aren't a feature's.
+DECOY = '{"type":"Polygon","coordinates":[[[0,0],[0,1],[1,1]]]}'
+NOT_AREAS = ['{"type":"MultiLineString","coordinates":[[[0,0],[0,9],[9,9]]]}',
+             '{"type":"Point","coordinates":[1, 2]}', '{"type":"Polygon","coordinates":[ [] ]}']
+
+
+def area(rings, polygons, spell):
+    """`polygons` is what the area should be left with, or none if it has to stay as it is."""
+    kind = rng.choice(["Polygon", "MultiPolygon"])
+    usual = rings if kind == "Polygon" else split_up(rings)
+    compact = nested(rng.choice([usual, usual, usual, rings, [[], [split_up(rings)]]]), spell)
+    given = rng.choice([compact, re.sub(r"[][,]", lambda mark: space() + mark[0] + space(), compact)]).strip()
+    new_kind, coordinates = kind, given
+    if polygons is not None:
+        new_kind = "MultiPolygon" if len(polygons) > 1 else kind
+        wanted = nested(polygons[0] if polygons and new_kind == "Polygon" else polygons, spell)
+        coordinates = given if wanted == compact else wanted
+        seen[kind, min(len(polygons), 2)] += 1
+        seen["layout kept"] += coordinates != wanted
+    return json_object(type=(f'"{kind}"', f'"{new_kind}"'), coordinates=(given, coordinates),
+                       bbox=kept("[0, 0.0, 9,9]"))
+
+
+def collection(parts):
+    parts = [collection([part]) if rng.random() < 0.2 else part for part in parts]
+    parts.insert(rng.randint(0, len(parts)), kept(rng.choice(NOT_AREAS)))
+    return json_object(type=kept('"GeometryCollection"'), geometries=bracketed("[]", parts))
+
+
+def feature(rings, polygons, spell):
+    positions = list(range(len(rings)))
+    is_collection = rng.random() < 0.3
+    areas = [area([rings[at] for at in run], polygons and [polygons[at] for at in run if at in polygons], spell)
+             for run in (split_up(positions) if is_collection else [positions])]
+    return json_object(type=kept('"Feature"'), geometry=collection(areas) if is_collection else areas[0],
+                       properties=kept(f'{{"km":{len(rings)}.10, "note":"\\"]}}", "geometry":{DECOY}}}'))
 
 
 def on_map(point, spell):
@@ -133,35 +226,48 @@ def check_line(line, fault, spell, decimals):
     seen[re.sub(r"\d+", "N", words), "at a corner" if places - cuts else "elsewhere"] += 1
 
 
+zones = [[random_ring() for _ in range(rng.randint(1, 4))] for _ in range(2000)]
+zones += [crowd() for _ in range(60)]
 given, expected, reports = [], [], []
-for number in range(1, 2001):
-    rings = [random_ring() for _ in range(rng.randint(1, 4))]
-    split = rng.randint(1, len(rings))
-    polygons = [polygon for polygon in (rings[:split], rings[split:]) if polygon]
+line_number = 2
+for number, rings in enumerate(zones, 1):
     spell = rng.choice(SPELLINGS)
     faults = find_faults(rings)
-    repaired = polygons if faults else repair(rings)
-    given.append(written(number, polygons, spell))
-    expected.append(written(number, repaired, spell))
+    polygons = None if faults else repair(rings)
+    before, after = feature(rings, polygons, spell)
+    given.append(before)
+    expected.append(after)
     if faults:
-        reports.append((number, faults, spell, decimals_for_cuts(rings, spell)))
+        reports.append((number, line_number, faults, spell, decimals_for_cuts(rings, spell)))
     else:
-        seen[len(repaired), len(rings) - len(repaired)] += 1
+        seen[len(polygons), len(rings) - len(polygons)] += 1
+    seen["crowded", bool(faults)] += len(rings) > 8
+    line_number += before.count("\n") + 1
 
-with open("map", "w") as file:
-    file.write('{"type":"FeatureCollection","features":[\n' + ",\n".join(given) + "\n]}")
-run = subprocess.run([os.environ["PROGRAM"], "map"], capture_output=True, text=True)
-assert run.returncode == 1, run.stderr
-assert len(json.loads(run.stdout)["features"]) == len(given)
-for before, wanted, line in zip(given, expected, run.stdout.splitlines()[1:]):
-    assert line.rstrip(",") == wanted, f"given {before}\nexpected {wanted}\nfound {line}"
 
-*entries, summary = re.split(r"\n(?! )", run.stderr.rstrip("\n"))
-assert [int(entry.split()[1]) for entry in entries] == [report[0] for report in reports]
-for entry, (number, faults, spell, decimals) in zip(entries, reports):
+def whole_map(features):
+    return '{"type":"FeatureCollection","features":[\n' + ",\n".join(features) + "\n]}"
+
+
+with open("map", "wb") as file:
+    file.write(whole_map(given).encode())
+run = subprocess.run([os.environ["PROGRAM"], "map"], capture_output=True)
+output, report = run.stdout.decode(), run.stderr.decode()
+assert run.returncode == 1, report
+assert len(json.loads(output)["features"]) == len(given)
+at = output.index("\n") + 1
+for before, wanted in zip(given, expected):
+    found = output[at:at + len(wanted)]
+    assert found == wanted, f"given {before}\nexpected {wanted}\nfound {found}"
+    at += len(wanted) + len(",\n")
+assert output == whole_map(expected)
+
+*entries, summary = re.split(r"\n(?! )", report.rstrip("\n"))
+assert [int(entry.split()[1]) for entry in entries] == [number for number, *_ in reports]
+for entry, (number, line_number, faults, spell, decimals) in zip(entries, reports):
     title, *lines = entry.split("\n  ")
     try:
-        assert title == f"Feature {number} (line {number + 1}) needs redrawing:"
+        assert title == f"Feature {number} (line {line_number}) needs redrawing:"
         assert len(lines) == len(faults)
         for line, fault in zip(lines, faults):
             check_line(line, fault, spell, decimals)
@@ -173,9 +279,10 @@ changed = sum(before != after for before, after in zip(given, expected))
 assert summary == (f"{len(given):,} features: {changed} repaired, {len(given) - changed - len(reports)} "
                    f"needed no repair, {len(reports)} reported and left as is")
 
-# The maps have to include separate zones, holes, both at once, and each kind of fault.
+# The maps have to include separate zones, holes, both at once, and each kind of area and fault.
 assert len(reports) > 100 and all(seen[kind] > 10 for kind in [
-    (2, 0), (1, 1), (2, 1),
+    (2, 0), (1, 1), (2, 1), "a hole in an island", ("crowded", False), ("crowded", True), "layout kept",
+    *itertools.product(["Polygon", "MultiPolygon"], [0, 1, 2]),
     ("ring N encloses no area", "elsewhere"),
     ("rings N and N enclose the same area", "elsewhere"),
     ("ring N doubles back on itself", "at a corner"),
