@@ -3,7 +3,8 @@
 ## Open questions about the spec
 - **Do rings that only touch count as crossing?** Taken as no. Rings may share points or stretches of
   boundary, and a ring may touch itself at a point. Such a feature is repaired, although a strict
-  validator may still object to a shared stretch.
+  validator may still object to a shared stretch. A ring that passes through itself does cross, even
+  if its inside is clear, as a three-bladed propeller's is.
 - **What about rings that don't cross, but have no clear inside?** A ring with no area, a ring that
   doubles back along itself, and two rings around exactly the same area are reported, and the feature
   is left as it was. Any repair would be a guess.
@@ -40,5 +41,6 @@
 - If an object repeats a member's name, the last one counts, and both are kept.
 - The report has a line for each faulty ring or pair of rings, with up to ten places, which may not be
   all of them. A place between corners is rounded to seven decimals, or to the feature's own if it has
-  more. A ring that's faulty by itself is only reported against another where their edges cut.
+  more. It's listed once for each two edges that cut there. A ring that's faulty by itself is only
+  reported against another where their edges cut.
 - With `--report`, the report is saved before the map, and its last line goes to standard error too.

@@ -19,8 +19,9 @@ pub type Ring {
   pub readonly is_counterclockwise: Bool = false,
 }
 
-// A direction in which a ring leaves or reaches a point.
-pub data Spoke { toward: Point, is_outgoing: Bool }
+// A direction in which a ring leaves or reaches a point. Each visit to the point has one spoke of
+// each kind, and is named by the edge that it leaves along.
+pub data Spoke { toward: Point, is_outgoing: Bool, visit: Size }
 
 // Takes the points of an open or a closed ring. Returns none if they're all on one line.
 pub fn Ring.through(take points: List<Point>) -> Ring? {
@@ -68,8 +69,14 @@ pub fn Ring.spokes_at(self, center: Point) -> List<Spoke> {
   for at in @edges_near(center, center) {
     edge = @edge(at)
     if not edge.has(center) { continue }
-    if edge.to != center { spokes.push(Spoke { toward: edge.to, is_outgoing: true }) }
-    if edge.from != center { spokes.push(Spoke { toward: edge.from, is_outgoing: false }) }
+    if edge.to != center {
+      spokes.push(Spoke { toward: edge.to, is_outgoing: true, visit: at })
+    }
+
+    if edge.from != center {
+      visit = if edge.to == center { (at + 1) % @corners.size } else { at }
+      spokes.push(Spoke { toward: edge.from, is_outgoing: false, visit })
+    }
   }
 
   spokes.sort_with((a, b) => plane.is_earlier_around(center, a.toward, b.toward))
@@ -112,7 +119,7 @@ pub fn Ring.find_flaw(self) -> Flaw? {
     spokes = @spokes_at(center)
     if has_overlap(center, spokes) {
       retraced.push(:corner(center))
-    } else if not takes_turns(spokes) {
+    } else if not takes_turns(spokes) or has_crossed_visits(spokes) {
       crossings.push(:corner(center))
     }
   }
@@ -138,6 +145,17 @@ fn takes_turns(spokes: [Spoke]) -> Bool {
   }
 
   true
+}
+
+// Three visits can pass through each other and still take turns, as at a propeller's hub. The
+// spokes of visits that only touch pair up as brackets do.
+fn has_crossed_visits(spokes: [Spoke]) -> Bool {
+  var open = List<Size>()
+  for spoke in spokes {
+    if open.last() == spoke.visit { _ = open.pop() } else { open.push(spoke.visit) }
+  }
+
+  not open.is_empty()
 }
 
 pub fn distinct(take points: List<Point>) -> List<Point> {

@@ -34,6 +34,18 @@ test "a bow tie crosses itself, between corners or at one" {
     == :crosses_itself([:corner(point(2, 2))])
 }
 
+// Its three blades all run the same way, so each piece of ground is plainly inside or outside.
+test "a propeller crosses itself, whether or not its hub is written as a corner" {
+  expect ring("-4,0 4,0 4,4 -4,-4 0,-4 0,4").find_flaw() is some(:crosses_itself([:cut(_, _), ..]))
+  with_hubs = "-4,0 0,0 4,0 4,4 0,0 -4,-4 0,-4 0,0 0,4"
+  with_two_hubs = "-4,0 4,0 4,4 0,0 -4,-4 0,-4 0,0 0,4"
+  expect ring(each(with_hubs, with_two_hubs)).find_flaw() == :crosses_itself([:corner(point(0, 0))])
+}
+
+test "the same three blades, drawn one after another, only touch" {
+  expect ring("0,0 4,0 4,4 0,0 0,4 -4,0 0,0 -4,-4 0,-4").find_flaw() is none
+}
+
 test "a spike, or a second lap, doubles back" {
   expect ring("0,0 4,0 4,4 6,6 4,4 0,4").find_flaw() == :doubles_back([:corner(point(4, 4))])
   expect ring("0,0 6,0 4,0 4,4").find_flaw() == :doubles_back([:corner(point(4, 0))])

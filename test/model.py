@@ -24,12 +24,13 @@ def ring_fault(number, ring):
         return Fault(f"ring {number} encloses no area")
     if ground.is_well_drawn(ring):
         return None
-    cuts = ground.cuts(itertools.combinations(ground.edges(ring), 2))
+    cuts = ground.self_cuts(ring)
     retraced = ground.retraced_points(ring)
 
     # Around a point where a ring only touches itself, there's just its inside and its outside.
     tangles = [corner for corner in set(ring) - retraced
-               if len({ground.winding(ring, *p) for p in ground.points_around(corner, [ring])}) > 2]
+               if ground.passes_through_itself(ring, corner)
+               or len({ground.winding(ring, *p) for p in ground.points_around(corner, [ring])}) > 2]
     if cuts or tangles:
         return Fault(f"ring {number} crosses itself", cuts, tangles)
     return Fault(f"ring {number} doubles back on itself", [], retraced & set(ring))
@@ -226,8 +227,12 @@ def check_line(line, fault, spell, decimals):
     seen[re.sub(r"\d+", "N", words), "at a corner" if places - cuts else "elsewhere"] += 1
 
 
+# This crosses itself, though it winds just once around all that it encloses. Few random rings do.
+PROPELLER = ((0, 2), (4, 2), (4, 4), (0, 0), (2, 0), (2, 4))
+
 zones = [[random_ring() for _ in range(rng.randint(1, 4))] for _ in range(2000)]
 zones += [crowd() for _ in range(60)]
+zones += [[PROPELLER], [with_more_corners(PROPELLER)]]
 given, expected, reports = [], [], []
 line_number = 2
 for number, rings in enumerate(zones, 1):
