@@ -1,24 +1,35 @@
 // Whole numbers of any size, which are quick while they're as small as a usual coordinate.
 import big
 
-// The difference of two of these fits in an Int, and a product of two differences in an i128.
-pub type Small = Int where -4_000_000_000_000_000_000 <= it <= 4_000_000_000_000_000_000
+const max_small = 4_000_000_000_000_000_000
 
-// A number that fits in Small is never stored as large, so `==` compares values.
-pub type Whole = small(Small) | large(Frozen<big.Integer>)
+// The difference of two of these fits in an Int, and a product of two differences in an i128.
+pub type Small = Int where -max_small <= it <= max_small
+
+type Large { number: Frozen<big.Integer> }
+  // Each number has just one form.
+  claim @number.value().abs() > max_small
+
+pub type Whole = small(Small) | large(Large)
 
 pub spec fn Whole.value(self) -> Int {
   match self {
     :small(number) => number
-    :large(number) => number.value()
+    :large(large) => large.number.value()
   }
+}
+
+pub proof fn Whole.equals_by_value(self, other: Whole) {
+  claim (self == other) == (@value() == other.value())
+
+  if self is :large(a) and other is :large(b) { a.number.value.equals_by_value(b.number.value) }
 }
 
 pub fn Whole.from_big(take number: big.Integer) -> Whole {
   claim result.value() == (old number).value()
 
   if number.to_int() is some(fitted) and Small.of(fitted) is some(small) { return :small(small) }
-  :large(Frozen.of(number))
+  :large(Large { number: Frozen.of(number) })
 }
 
 pub fn Whole.to_big(self) -> big.Integer {
@@ -26,7 +37,7 @@ pub fn Whole.to_big(self) -> big.Integer {
 
   match self {
     :small(number) => big.Integer.from_int(number)
-    :large(number) => number.value
+    :large(large) => large.number.value
   }
 }
 
@@ -35,7 +46,7 @@ pub fn Whole.is_below(self, other: Whole) -> Bool {
 
   match (self, other) {
     (:small(a), :small(b)) => a < b
-    (:large(a), :large(b)) => a.compare(b) < 0
+    (:large(a), :large(b)) => a.number.compare(b.number) < 0
     else => @to_big().compare(other.to_big()) < 0
   }
 }
