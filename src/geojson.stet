@@ -110,6 +110,14 @@ fn looks_like_position(value: Value) -> Bool {
 }
 
 fn read_position(value: Value) -> Position {
+  claim if succeeds {
+    result.written == value.written()
+      and value.items() is some(items)
+      and items.size >= 2
+      and result.x.is_written(items[0].written())
+      and result.y.is_written(items[1].written())
+  }
+
   items = value.items() else fail Malformed.bad_position
   if items.size < 2 or not items.all(item => item.is_number()) { fail Malformed.bad_position }
   Position {

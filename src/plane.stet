@@ -7,6 +7,11 @@ import ./whole { Whole }
 pub data Point { x: Whole, y: Whole }
 pub data Edge { from: Point, to: Point }
 
+// A point, as claims see it.
+pub spec data ExactPoint { x: Int, y: Int }
+
+pub spec fn Point.value(self) -> ExactPoint { ExactPoint { x: @x.value(), y: @y.value() } }
+
 // Where a point is, as seen by someone who walks along an edge.
 pub type Side = left | in_line | right
 

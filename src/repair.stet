@@ -2,7 +2,7 @@
 import ./geojson { Area, Feature, Malformed, Position }
 import ./nesting { Role }
 import ./numeral { Places }
-import ./plane { Point }
+import ./plane { ExactPoint, Point }
 import ./source { Patch }
 import ./survey { Fault, Layout }
 
@@ -18,25 +18,79 @@ pub fn repair(feature: Feature) -> Outcome {
   // A feature is only changed if its rings were surveyed, and no fault was found.
   claim if result is :repaired(_) { last survey.survey returned :sound(_) }
 
-  areas = feature.read_areas() catch problem { return :unreadable(problem) }
-  var rings = List<[Position]>(), places: Places = 0
-  for area in areas {
-    for ring in area.rings {
-      rings.push(ring)
-      for position in ring {
-        places = max(places, max(position.x.places(), position.y.places()))
+  // The survey is of all the rings that were read, and each fault that it finds is passed on.
+  claim (result is :unreadable(_)) == (feature.read_areas() fails _)
+  claim if feature.read_areas() returns areas {
+    any survey.survey(outlines) returned found {
+      any places: Places {
+        are_outlines(outlines, all_rings(areas), places) and match found {
+          :faulty(faults) => result == :needs_redrawing(faults, places)
+          :sound(_) => result is :unchanged | :repaired(_)
+        }
       }
     }
   }
 
-  outlines = rings.map(ring => {
-    ring.map(position => Point { x: position.x.scaled(places), y: position.y.scaled(places) })
-  })
-
-  match survey.survey(outlines) {
+  areas = feature.read_areas() catch problem { return :unreadable(problem) }
+  rings = rings_of(areas)
+  places = places_needed(rings)
+  match survey.survey(outlines_of(rings, places)) {
     :faulty(faults) => :needs_redrawing(faults, places)
     :sound(layout) => rebuild(areas, rings, layout)
   }
+}
+
+spec fn all_rings(areas: [Area]) -> [[Position]] { areas.flat_map(area => area.rings) }
+
+fn rings_of(areas: [Area]) -> List<[Position]> {
+  claim result == all_rings(areas)
+
+  var rings = List<[Position]>()
+  for area in areas {
+    for ring in area.rings { rings.push(ring) }
+  }
+
+  rings
+}
+
+spec fn are_enough(places: Int, ring: [Position]) -> Bool {
+  every position in ring {
+    position.x.places() <= places and position.y.places() <= places
+  }
+}
+
+fn places_needed(rings: [[Position]]) -> Places {
+  claim every ring in rings { are_enough(result, ring) }
+
+  var places: Places = 0
+  for ring in rings {
+    for position in ring {
+      places = max(places, max(position.x.places(), position.y.places()))
+    }
+  }
+
+  places
+}
+
+spec fn scaled(ring: [Position], places: Int) -> [ExactPoint] {
+  ring.map(position => ExactPoint { x: position.x.value(places), y: position.y.value(places) })
+}
+
+// Each ring has an outline with all of its points, at one scale that rounds none of them.
+spec fn are_outlines(outlines: [List<Point>], rings: [[Position]], places: Int) -> Bool {
+  outlines.size == rings.size and every at, ring in rings {
+    are_enough(places, ring) and outlines[at].map(point => point.value()) == scaled(ring, places)
+  }
+}
+
+fn outlines_of(rings: [[Position]], places: Places) -> List<List<Point>> {
+  proved require every ring in rings { are_enough(places, ring) }
+
+  claim are_outlines(result, rings, places)
+
+  rings.map(ring => {
+    ring.map(position => Point { x: position.x.scaled(places), y: position.y.scaled(places) })
+  })
 }
 
 // `rings` holds each area's rings in turn. A polygon goes to the area that had its boundary.
