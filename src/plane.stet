@@ -53,6 +53,57 @@ fn doubled_area(a: Point, b: Point, c: Point) -> big.Integer {
   b.x.to_big().sub(x).mul(c.y.to_big().sub(y)).sub(b.y.to_big().sub(y).mul(c.x.to_big().sub(x)))
 }
 
+// Twice the area that a line from the origin sweeps, as it follows the points in order.
+pub spec fn swept_area(points: [ExactPoint]) -> Int {
+  if points.size < 2 { return 0 }
+  swept_area(points[..points.size - 1]) + cross(points[points.size - 2], points[points.size - 1])
+}
+
+pub spec fn cross(a: ExactPoint, b: ExactPoint) -> Int { a.x * b.y - a.y * b.x }
+
+// Twice the area of an open or a closed ring, which is positive if it runs counterclockwise.
+pub spec fn ring_area(points: [ExactPoint]) -> Int {
+  if points.size == 0 {
+    0
+  } else {
+    swept_area(points) + cross(points[points.size - 1], points[0])
+  }
+}
+
+pub spec fn values(points: [Point]) -> [ExactPoint] { points.map(point => point.value()) }
+
+// Takes the points of an open or a closed ring.
+pub fn runs_counterclockwise(points: [Point]) -> Bool {
+  require not points.is_empty()
+
+  claim result == (ring_area(values(points)) > 0)
+
+  // The area is the sum of these. Only what doesn't fit in the first is added to the second.
+  var small: i128 = 0, large = big.Integer.from_int(0)
+  origin = Point { x: :small(0), y: :small(0) }
+  for at, to in points {
+    invariant small + large.value()
+      == if at == 0 {
+        0
+      } else {
+        cross(points[points.size - 1].value(), points[0].value()) + swept_area(values(points)[..at])
+      }
+
+    from = points[if at == 0 { points.size - 1 } else { at - 1 }]
+    if from.x is :small(from_x)
+        and from.y is :small(from_y)
+        and to.x is :small(to_x)
+        and to.y is :small(to_y)
+        and small.checked_add(i128(from_x) * to_y - i128(from_y) * to_x) is some(sum) {
+      small = sum
+    } else {
+      large = large.add(doubled_area(origin, from, to))
+    }
+  }
+
+  large.add(big.Integer.from_i128(small)).sign() > 0
+}
+
 // Whether the point is on the edge, which includes its ends.
 pub fn Edge.has(self, point: Point) -> Bool {
   is_between(point.x, @from.x, @to.x)

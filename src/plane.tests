@@ -14,6 +14,13 @@ test "large numbers give the same sides as small ones" (a: (i8, i8), b: (i8, i8)
     == side(point(a.0, a.1), point(b.0, b.1), point(c.0, c.1))
 }
 
+test "a ring has a direction, though its area is too large for 128 bits" {
+  far = 4_000_000_000_000_000_000
+  lap = [point(-far, -far), point(far, -far), point(far, far), point(-far, far)]
+  laps = List.filled_by(40, at => lap[at % 4])
+  expect runs_counterclockwise(laps) and not runs_counterclockwise(laps.reversed())
+}
+
 test "an edge has its ends and what's between them" {
   for on in points("0,0 2,1 4,2") { expect edge("4,2 0,0").has(on) }
   for off in points("-2,-1 2,2 6,3") { expect not edge("4,2 0,0").has(off) }

@@ -79,7 +79,7 @@ spec fn scaled(ring: [Position], places: Int) -> [ExactPoint] {
 // Each ring has an outline with all of its points, at one scale that rounds none of them.
 spec fn are_outlines(outlines: [List<Point>], rings: [[Position]], places: Int) -> Bool {
   outlines.size == rings.size and every at, ring in rings {
-    are_enough(places, ring) and outlines[at].map(point => point.value()) == scaled(ring, places)
+    are_enough(places, ring) and plane.values(outlines[at]) == scaled(ring, places)
   }
 }
 

@@ -16,7 +16,7 @@ pub type Ring {
   pub readonly corners: List<Point>,
   edge_index: Index,
   // This means nothing if the ring has a flaw.
-  pub readonly is_counterclockwise: Bool = false,
+  pub readonly is_counterclockwise: Bool,
 }
 
 // A direction in which a ring leaves or reaches a point. Each visit to the point has one spoke of
@@ -25,6 +25,12 @@ pub data Spoke { toward: Point, is_outgoing: Bool, visit: Size }
 
 // Takes the points of an open or a closed ring. Returns none if they're all on one line.
 pub fn Ring.through(take points: List<Point>) -> Ring? {
+  claim if result is some(ring) {
+    ring.is_counterclockwise == (plane.ring_area(plane.values(old points)) > 0)
+  }
+
+  if points.is_empty() { return none }
+  is_counterclockwise = plane.runs_counterclockwise(points)
   var corners = points
   corners.dedup()
   if corners.size > 1 and corners.first() == corners.last() { _ = corners.pop() }
@@ -35,20 +41,7 @@ pub fn Ring.through(take points: List<Point>) -> Ring? {
     Bounds.around(corners[at], corners[(at + 1) % corners.size])
   })
 
-  var ring = Ring { corners, edge_index: Index(boxes) }
-
-  // Everything south of the lowest corner is outside, so the inside begins at its first spoke.
-  ring.is_counterclockwise = ring.spokes_at(ring.lowest_corner())[0].is_outgoing
-  ring
-}
-
-fn Ring.lowest_corner(self) -> Point {
-  var lowest = @corners[0]
-  for corner in @corners {
-    if corner.is_before(lowest) { lowest = corner }
-  }
-
-  lowest
+  Ring { corners, edge_index: Index(boxes), is_counterclockwise }
 }
 
 pub fn Ring.extent(self) -> Bounds { @edge_index.extent() }

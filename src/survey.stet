@@ -20,6 +20,12 @@ pub type Survey = sound(Layout) | faulty(List<Fault>)
 data Shape { position: Size, ring: Ring, has_flaw: Bool }
 
 pub fn survey(take outlines: List<List<Point>>) -> Survey {
+  claim if result is :sound(layout) {
+    layout.containers.size == (old outlines).size
+      and layout.is_counterclockwise
+        == (old outlines).map(points => plane.ring_area(plane.values(points)) > 0)
+  }
+
   var containers = List.filled(outlines.size, List<Size>()), faults = List<Fault>()
   shapes = trace_shapes(outlines, edit faults)
   for (first_at, second_at) in bounds.meeting_pairs(shapes.map(shape => shape.ring.extent())) {
@@ -41,10 +47,20 @@ pub fn survey(take outlines: List<List<Point>>) -> Survey {
   })
 }
 
+spec fn are_traced(shapes: [Shape], outlines: [List<Point>]) -> Bool {
+  shapes.size == outlines.size and every at, shape in shapes {
+    shape.ring.is_counterclockwise == (plane.ring_area(plane.values(outlines[at])) > 0)
+  }
+}
+
 // Returns the rings that have an area, and adds the faults that each ring has by itself.
 fn trace_shapes(take outlines: List<List<Point>>, edit faults: List<Fault>) -> List<Shape> {
+  claim if faults.is_empty() { are_traced(result, old outlines) }
+
   var shapes = List<Shape>()
   for position, points in take outlines {
+    invariant if faults.is_empty() { are_traced(shapes, (old outlines)[..position]) }
+
     traced = Ring.through(points) else {
       faults.push(:no_area(position))
       continue
