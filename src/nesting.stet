@@ -2,10 +2,97 @@
 // `containers[ring]` lists all the rings that it's inside.
 
 // An island is a boundary too, of a polygon that lies in another's hole.
-pub type Role = boundary(holes: List<Size>) | hole
+type Role = boundary(holes: List<Size>) | hole
+
+pub data Polygon { boundary: Size, holes: List<Size> }
+
+// A feature's areas hold its rings in turn, and `ring_counts` says how many each has. This says
+// whether `polygons`, which has a list for each area, nests them rightly.
+pub spec fn is_arranged(
+  polygons: [List<Polygon>],
+  containers: [List<Size>],
+  ring_counts: [Size],
+) -> Bool {
+  // No ring is lost or repeated.
+  uses_each_ring_once = every ring in 0..containers.size {
+    polygons.sum(in_area => in_area.sum(polygon => times_used(ring, polygon))) == 1
+  }
+
+  // A polygon goes to the area that had its boundary.
+  polygons.size == ring_counts.size and uses_each_ring_once and every area, in_area in polygons {
+    every polygon in in_area {
+      is_nested(polygon, containers)
+        and ring_counts[..area].sum() <= polygon.boundary < ring_counts[..area + 1].sum()
+    }
+  }
+}
+
+spec fn times_used(ring: Int, polygon: Polygon) -> Int {
+  Int(polygon.boundary == ring) + polygon.holes.count(hole => hole == ring)
+}
+
+// The boundary is inside an even number of rings. Each hole is inside it, and just one level
+// deeper.
+pub spec fn is_nested(polygon: Polygon, containers: [List<Size>]) -> Bool {
+  polygon.boundary < containers.size
+    and containers[polygon.boundary].size % 2 == 0
+    and every hole in polygon.holes {
+      hole < containers.size
+        and containers[hole].has(polygon.boundary)
+        and containers[hole].size == containers[polygon.boundary].size + 1
+    }
+}
+
+// Returns each area's polygons.
+pub fn arrange(containers: [List<Size>], ring_counts: [Size]) -> List<List<Polygon>> {
+  proved require ring_counts.sum() == containers.size
+
+  claim is_arranged(result, containers, ring_counts)
+
+  roles = assign_roles(containers)
+  var polygons = List<List<Polygon>>(), first_ring: Size = 0
+  for area, count in ring_counts {
+    invariant first_ring == ring_counts[..area].sum() and polygons.size == area
+    invariant every ring in 0..containers.size {
+      polygons.sum(in_area => in_area.sum(polygon => times_used(ring, polygon)))
+        == times_used_by(ring, roles, 0, first_ring)
+    }
+
+    polygons.push(polygons_among(roles, first_ring, first_ring + count))
+    first_ring += count
+  }
+
+  polygons
+}
+
+spec fn times_used_by(ring: Int, roles: [Role], from: Int, end: Int) -> Int {
+  if not 0 <= from <= end <= roles.size { return 0 }
+  Int(from <= ring < end and roles[ring] is :boundary(_))
+    + roles[from..end].sum(role => times_cut_out(ring, role))
+}
+
+// Returns the polygons whose boundaries are the rings at `from..end`.
+fn polygons_among(roles: [Role], from: Size, end: Size) -> List<Polygon> {
+  require from <= end <= roles.size
+
+  claim every polygon in result {
+    from <= polygon.boundary < end and roles[polygon.boundary] == :boundary(polygon.holes)
+  }
+
+  claim every ring in 0..roles.size {
+    result.sum(polygon => times_used(ring, polygon)) == times_used_by(ring, roles, from, end)
+  }
+
+  var polygons = List<Polygon>()
+  for boundary in from..end {
+    if roles[boundary] is :boundary(holes) { polygons.push(Polygon { boundary, holes }) }
+  }
+
+  polygons
+}
 
 // Returns the role of each ring. No two of them may cross.
-pub fn assign_roles(containers: [List<Size>]) -> List<Role> {
+fn assign_roles(containers: [List<Size>]) -> List<Role> {
   claim result.size == containers.size
 
   // A ring inside an odd number of others is a hole.
@@ -52,6 +139,11 @@ spec fn times_cut_out(ring: Int, role: Role) -> Int {
 
 expect assign_roles([]) == []
 expect assign_roles([[1], [], [1], []]) == [:hole, :boundary([0, 2]), :hole, :boundary([])]
+
+test "a polygon goes to the area that had its boundary" {
+  expect arrange([[2], [], []], [1, 2])
+    == [[], [Polygon { boundary: 1, holes: [] }, Polygon { boundary: 2, holes: [0] }]]
+}
 
 test "a pond on an island in a park belongs to the island" {
   expect assign_roles([[1, 2, 3], [], [1], [1, 2]])

@@ -1,6 +1,6 @@
 // Rebuilds one feature's polygons, or says why it can't.
 import ./geojson { Area, Feature, Malformed, Position }
-import ./nesting { Role }
+import ./nesting { Polygon }
 import ./numeral { Places }
 import ./plane { ExactPoint, Point }
 import ./source { Patch }
@@ -44,6 +44,7 @@ spec fn all_rings(areas: [Area]) -> [[Position]] { areas.flat_map(area => area.r
 
 fn rings_of(areas: [Area]) -> List<[Position]> {
   claim result == all_rings(areas)
+  claim result.size == areas.sum(area => area.rings.size)
 
   var rings = List<[Position]>()
   for area in areas {
@@ -93,22 +94,18 @@ fn outlines_of(rings: [[Position]], places: Places) -> List<List<Point>> {
   })
 }
 
-// `rings` holds each area's rings in turn. A polygon goes to the area that had its boundary.
+// `rings` holds each area's rings in turn.
 fn rebuild(areas: [Area], rings: [[Position]], layout: Layout) -> Outcome {
-  roles = nesting.assign_roles(layout.containers)
-  is_backward =
-    List.filled_by(rings.size, at => runs_backward(roles[at], layout.is_counterclockwise[at]))
-  var patches = List<Patch>(), first_ring = 0
-  for area in areas {
-    var polygons = List<Text>()
-    for at in first_ring..first_ring + area.rings.size {
-      :boundary(holes) = roles[at] else continue
-      members = [at] + holes
-      polygons.push(array_of(members.map(ring => write_ring(rings[ring], is_backward[ring]))))
-    }
+  proved require areas.sum(area => area.rings.size) == layout.containers.size
 
+  claim result is :unchanged | :repaired(_)
+
+  arranged = nesting.arrange(layout.containers, areas.map(area => area.rings.size))
+  var patches = List<Patch>()
+  for at, area in areas {
+    polygons =
+      arranged[at].map(polygon => write_polygon(polygon, rings, layout.is_counterclockwise))
     patches.append(patches_for(area, polygons))
-    first_ring += area.rings.size
   }
 
   if patches.is_empty() { return :unchanged }
@@ -117,8 +114,10 @@ fn rebuild(areas: [Area], rings: [[Position]], layout: Layout) -> Outcome {
 }
 
 // RFC 7946 has boundaries run counterclockwise, and holes clockwise.
-fn runs_backward(role: Role, is_counterclockwise: Bool) -> Bool {
-  if role is :hole { is_counterclockwise } else { not is_counterclockwise }
+fn write_polygon(polygon: Polygon, rings: [[Position]], is_counterclockwise: [Bool]) -> Text {
+  boundary = write_ring(rings[polygon.boundary], not is_counterclockwise[polygon.boundary])
+  holes = polygon.holes.map(hole => write_ring(rings[hole], is_counterclockwise[hole]))
+  array_of([boundary] + holes)
 }
 
 fn is_closed(ring: [Position]) -> Bool {
