@@ -1,10 +1,11 @@
 // Rebuilds one feature's polygons, or says why it can't.
 import ./geojson { Area, Feature, Malformed, Position }
-import ./nesting { Polygon }
+import ./nesting
 import ./numeral { Places }
 import ./plane { ExactPoint, Point }
 import ./source { Patch }
 import ./survey { Fault, Layout }
+import ./writing
 
 // Only a repair has patches, so every other feature stays as it was. The points in `faults` are
 // scaled by 10^`places`.
@@ -104,70 +105,11 @@ fn rebuild(areas: [Area], rings: [[Position]], layout: Layout) -> Outcome {
   var patches = List<Patch>()
   for at, area in areas {
     polygons =
-      arranged[at].map(polygon => write_polygon(polygon, rings, layout.is_counterclockwise))
-    patches.append(patches_for(area, polygons))
+      arranged[at].map(polygon => writing.write_polygon(polygon, rings, layout.is_counterclockwise))
+    patches.append(writing.patches_for(area, polygons))
   }
 
   if patches.is_empty() { return :unchanged }
   patches.sort_by(patch => patch.from)
   :repaired(patches)
-}
-
-// RFC 7946 has boundaries run counterclockwise, and holes clockwise.
-fn write_polygon(polygon: Polygon, rings: [[Position]], is_counterclockwise: [Bool]) -> Text {
-  boundary = write_ring(rings[polygon.boundary], not is_counterclockwise[polygon.boundary])
-  holes = polygon.holes.map(hole => write_ring(rings[hole], is_counterclockwise[hole]))
-  array_of([boundary] + holes)
-}
-
-fn is_closed(ring: [Position]) -> Bool {
-  first = ring[0]
-  last = ring[ring.size - 1]
-  first.x == last.x and first.y == last.y and first.rest == last.rest
-}
-
-// Closes a ring, and turns it around if it's backward.
-fn mend_ring(ring: [Position], is_backward: Bool) -> List<Position> {
-  require not ring.is_empty()
-
-  claim is_closed(result)
-
-  // The only point that's ever added is a copy of the first, to close an open ring.
-  claim result.size == ring.size + if is_closed(ring) { 0 } else { 1 }
-  claim every at in 0..result.size {
-    result[if is_backward { result.size - 1 - at } else { at }].written
-      == ring[if at < ring.size { at } else { 0 }].written
-  }
-
-  var mended = copy ring
-  if not is_closed(ring) { mended.push(ring[0]) }
-  if is_backward { mended.reverse() }
-  mended
-}
-
-fn write_ring(ring: [Position], is_backward: Bool) -> Text {
-  array_of(mend_ring(ring, is_backward).map(position => without_spaces(position.written)))
-}
-
-// There are none if the area is right already.
-fn patches_for(area: Area, polygons: [Text]) -> List<Patch> {
-  var patches = List<Patch>()
-  if not area.is_multi and polygons.size > 1 {
-    patches.push(area.kind.replaced_by(`"MultiPolygon"`))
-  }
-
-  coordinates = if not area.is_multi and polygons is [only] { only } else { array_of(polygons) }
-  if coordinates != without_spaces(area.coordinates.written()) {
-    patches.push(area.coordinates.replaced_by(coordinates))
-  }
-
-  patches
-}
-
-fn array_of(items: [Text]) -> Text { "[{items.join(",")}]" }
-
-fn without_spaces(numbers: Str) -> Text {
-  var compact = ""
-  for word in numbers.words() { compact.add(word) }
-  compact
 }

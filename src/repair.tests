@@ -1,3 +1,5 @@
+import ./writing
+
 const zone = "[[0,0],[9,0],[9,9],[0,9],[0,0]]"
 const park = "[[1,1],[8,1],[8,8],[1,8],[1,1]]"
 const park_hole = "[[1,1],[1,8],[8,8],[8,1],[1,1]]"
@@ -11,7 +13,7 @@ fn polygon(rings: Str) -> Text { geometry("Polygon", "[{rings}]") }
 fn multi(polygons: Str) -> Text { geometry("MultiPolygon", "[{polygons}]") }
 
 fn collection(parts: [Text]) -> Text {
-  `{"type":"GeometryCollection","geometries":` + array_of(parts) + "}"
+  `{"type":"GeometryCollection","geometries":` + writing.array_of(parts) + "}"
 }
 
 fn outcome_of(document: Str) -> Outcome { repair(geojson.read_features(source.parse(document))[0]) }
