@@ -1,10 +1,54 @@
 // Writes rings as JSON, closed and facing the right way, with the digits that they came with.
+part proofs/writing
+
 import ./geojson { Area, Position }
 import ./nesting { Polygon }
 import ./source { Patch }
 
+// A ring's positions, closed, and turned around if it's backward.
+pub spec fn mended(ring: [Position], is_backward: Bool) -> [Position] {
+  (some(first), some(last)) = (ring.first(), ring.last()) else return []
+  closed = if is_same_place(first, last) { ring } else { ring + [first] }
+  if is_backward { closed.reversed() } else { closed }
+}
+
+pub spec fn is_same_place(a: Position, b: Position) -> Bool {
+  a.x == b.x and a.y == b.y and a.rest == b.rest
+}
+
+// The ring at a position, as it should be written to run the given way.
+pub spec fn facing(
+  counterclockwise: Bool,
+  rings: [[Position]],
+  is_counterclockwise: [Bool],
+  at: Int,
+) -> [Position] {
+  mended(rings.get(at) else [], is_counterclockwise.get(at) != counterclockwise)
+}
+
+pub spec fn polygon_text(
+  polygon: Polygon,
+  rings: [[Position]],
+  is_counterclockwise: [Bool],
+) -> [u8] {
+  boundary = ring_text(facing(true, rings, is_counterclockwise, polygon.boundary))
+  holes = polygon.holes.map(hole => ring_text(facing(false, rings, is_counterclockwise, hole)))
+  array_text([boundary] + holes)
+}
+
+// Each position keeps all of its text but for white space.
+spec fn ring_text(ring: [Position]) -> [u8] {
+  array_text(ring.map(position => compact(position.written)))
+}
+
+spec fn array_text(items: [[u8]]) -> [u8] { "[" + items.join(",") + "]" }
+
+spec fn compact(text: [u8]) -> [u8] { text.filter(byte => not byte.is_space()) }
+
 // RFC 7946 has boundaries run counterclockwise, and holes clockwise.
 pub fn write_polygon(polygon: Polygon, rings: [[Position]], is_counterclockwise: [Bool]) -> Text {
+  claim result == polygon_text(polygon, rings, is_counterclockwise)
+
   boundary = write_ring(rings[polygon.boundary], not is_counterclockwise[polygon.boundary])
   holes = polygon.holes.map(hole => write_ring(rings[hole], is_counterclockwise[hole]))
   array_of([boundary] + holes)
@@ -20,6 +64,7 @@ fn is_closed(ring: [Position]) -> Bool {
 fn mend_ring(ring: [Position], is_backward: Bool) -> List<Position> {
   require not ring.is_empty()
 
+  claim result == mended(ring, is_backward)
   claim is_closed(result)
 
   // The only point that's ever added is a copy of the first, to close an open ring.
@@ -29,13 +74,15 @@ fn mend_ring(ring: [Position], is_backward: Bool) -> List<Position> {
       == ring[if at < ring.size { at } else { 0 }].written
   }
 
-  var mended = copy ring
-  if not is_closed(ring) { mended.push(ring[0]) }
-  if is_backward { mended.reverse() }
-  mended
+  var positions = copy ring
+  if not is_closed(ring) { positions.push(ring[0]) }
+  if is_backward { positions.reverse() }
+  positions
 }
 
 fn write_ring(ring: [Position], is_backward: Bool) -> Text {
+  claim result == ring_text(mended(ring, is_backward))
+
   array_of(mend_ring(ring, is_backward).map(position => without_spaces(position.written)))
 }
 
@@ -54,10 +101,22 @@ pub fn patches_for(area: Area, polygons: [Text]) -> List<Patch> {
   patches
 }
 
-pub fn array_of(items: [Text]) -> Text { "[{items.join(",")}]" }
+pub fn array_of(items: [Text]) -> Text {
+  claim result == array_text(items)
+
+  "[{items.join(",")}]"
+}
 
 fn without_spaces(numbers: Str) -> Text {
-  var compact = ""
-  for word in numbers.words() { compact.add(word) }
-  compact
+  claim result == compact(numbers) by { words_are_all_but_spaces(numbers) }
+
+  var joined = ""
+  for word in numbers.words() {
+    invariant joined.bytes + _rest.remaining().flat_map(each => each)
+      == numbers.word_list().flat_map(each => each)
+
+    joined.add(word)
+  }
+
+  joined
 }
