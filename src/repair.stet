@@ -1,6 +1,6 @@
 // Rebuilds one feature's polygons, or says why it can't.
 import ./geojson { Area, Feature, Malformed, Position }
-import ./nesting
+import ./nesting { Polygon }
 import ./numeral { Places }
 import ./plane { ExactPoint, Point }
 import ./source { Patch }
@@ -15,21 +15,29 @@ pub type Outcome =
   | needs_redrawing(faults: List<Fault>, places: Places)
   | unreadable(Malformed)
 
+pub spec fn Outcome.patches(self) -> [Patch] {
+  if self is :repaired(patches) { patches } else { [] }
+}
+
 pub fn repair(feature: Feature) -> Outcome {
   // A feature is only changed if its rings were surveyed, and no fault was found.
   claim if result is :repaired(_) { last survey.survey returned :sound(_) }
 
-  // The survey is of all the rings that were read, and each fault that it finds is passed on.
   claim (result is :unreadable(_)) == (feature.read_areas() fails _)
+
+  // The survey is of all the rings that were read. Its faults are passed on, and if it has none,
+  // the rings are rebuilt as it found them to lie.
   claim if feature.read_areas() returns areas {
-    any survey.survey(outlines) returned found {
-      any places: Places {
-        are_outlines(outlines, all_rings(areas), places) and match found {
-          :faulty(faults) => result == :needs_redrawing(faults, places)
-          :sound(_) => result is :unchanged | :repaired(_)
-        }
+    last survey.survey(outlines) returned found
+      and last places_needed returned places
+      and are_outlines(outlines, all_rings(areas), places)
+      and match found {
+        :faulty(faults) => result == :needs_redrawing(faults, places)
+        :sound(layout) => layout.is_counterclockwise == directions(all_rings(areas), places)
+          and last nesting.arrange returned arranged
+          and nesting.is_arranged(arranged, layout.containers, ring_counts(areas))
+          and writes_out(result, arranged, areas, layout)
       }
-    }
   }
 
   areas = feature.read_areas() catch problem { return :unreadable(problem) }
@@ -37,9 +45,14 @@ pub fn repair(feature: Feature) -> Outcome {
   places = places_needed(rings)
   match survey.survey(outlines_of(rings, places)) {
     :faulty(faults) => :needs_redrawing(faults, places)
-    :sound(layout) => rebuild(areas, rings, layout)
+    :sound(layout) => {
+      prove layout.is_counterclockwise == directions(rings, places)
+      rebuild(areas, rings, nesting.arrange(layout.containers, ring_counts(areas)), layout)
+    }
   }
 }
+
+fn ring_counts(areas: [Area]) -> List<Size> { areas.map(area => area.rings.size) }
 
 spec fn all_rings(areas: [Area]) -> [[Position]] { areas.flat_map(area => area.rings) }
 
@@ -95,21 +108,66 @@ fn outlines_of(rings: [[Position]], places: Places) -> List<List<Point>> {
   })
 }
 
+spec fn directions(rings: [[Position]], places: Int) -> [Bool] {
+  rings.map(ring => plane.ring_area(scaled(ring, places)) > 0)
+}
+
+spec fn texts(polygons: [Polygon], areas: [Area], layout: Layout) -> [[u8]] {
+  polygons.map(
+    polygon => writing.polygon_text(polygon, all_rings(areas), layout.is_counterclockwise)
+  )
+}
+
+// The patches make each area hold the polygons that are arranged for it, and do nothing else.
+spec fn writes_out(
+  outcome: Outcome,
+  arranged: [List<Polygon>],
+  areas: [Area],
+  layout: Layout,
+) -> Bool {
+  opaque
+
+  if arranged.size != areas.size or outcome is not :unchanged | :repaired([_, ..]) { return false }
+  leaves_nothing_out = every at, area in areas {
+    writing.are_enough(outcome.patches(), area, texts(arranged[at], areas, layout))
+  }
+
+  leaves_nothing_out and every patch in outcome.patches() {
+    any at, area in areas {
+      writing.is_needed(patch, area, texts(arranged[at], areas, layout))
+    }
+  }
+}
+
 // `rings` holds each area's rings in turn.
-fn rebuild(areas: [Area], rings: [[Position]], layout: Layout) -> Outcome {
-  proved require areas.sum(area => area.rings.size) == layout.containers.size
+fn rebuild(
+  areas: [Area],
+  rings: [[Position]],
+  arranged: [List<Polygon>],
+  layout: Layout,
+) -> Outcome {
+  proved require rings == all_rings(areas) and arranged.size == areas.size
 
-  claim result is :unchanged | :repaired(_)
+  claim writes_out(result, arranged, areas, layout)
 
-  arranged = nesting.arrange(layout.containers, areas.map(area => area.rings.size))
   var patches = List<Patch>()
   for at, area in areas {
+    invariant every done in 0..at {
+      writing.are_enough(patches, areas[done], texts(arranged[done], areas, layout))
+    }
+
+    invariant every patch in patches {
+      any done in 0..at {
+        writing.is_needed(patch, areas[done], texts(arranged[done], areas, layout))
+      }
+    }
+
     polygons =
       arranged[at].map(polygon => writing.write_polygon(polygon, rings, layout.is_counterclockwise))
+    prove polygons == texts(arranged[at], areas, layout)
     patches.append(writing.patches_for(area, polygons))
   }
 
-  if patches.is_empty() { return :unchanged }
   patches.sort_by(patch => patch.from)
-  :repaired(patches)
+  if patches.is_empty() { :unchanged } else { :repaired(patches) }
 }

@@ -87,6 +87,8 @@ fn Value.children(self) -> List<Value> {
   children
 }
 
+pub spec fn Patch.replaces(self, value: Value) -> Bool { @from == value.from and @end == value.end }
+
 pub fn Value.replaced_by(self, take text: Text) -> Patch { Patch { from: @from, end: @end, text } }
 
 // The document as far as the end of the last patch, with the patches in place.

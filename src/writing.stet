@@ -86,8 +86,44 @@ fn write_ring(ring: [Position], is_backward: Bool) -> Text {
   array_of(mend_ring(ring, is_backward).map(position => without_spaces(position.written)))
 }
 
+// A Polygon's coordinates have one less pair of brackets, unless it has to become a MultiPolygon.
+spec fn coordinates_text(area: Area, polygons: [[u8]]) -> [u8] {
+  if not area.is_multi and polygons.size == 1 { polygons[0] } else { array_text(polygons) }
+}
+
+spec fn must_become_multi(area: Area, polygons: [[u8]]) -> Bool {
+  not area.is_multi and polygons.size > 1
+}
+
+spec fn holds_already(area: Area, polygons: [[u8]]) -> Bool {
+  compact(area.coordinates.written()) == coordinates_text(area, polygons)
+}
+
+// Whether this is one of the changes that the area needs, in order to hold just these polygons.
+pub spec fn is_needed(patch: Patch, area: Area, polygons: [[u8]]) -> Bool {
+  sets_kind = patch.replaces(area.kind) and patch.text == `"MultiPolygon"`
+  sets_coordinates =
+    patch.replaces(area.coordinates) and patch.text == coordinates_text(area, polygons)
+  (sets_kind and must_become_multi(area, polygons))
+    or (sets_coordinates and not holds_already(area, polygons))
+}
+
+// Whether the patches include all of those changes.
+pub spec fn are_enough(patches: [Patch], area: Area, polygons: [[u8]]) -> Bool {
+  sets_kind = any patch in patches { patch.replaces(area.kind) and patch.text == `"MultiPolygon"` }
+  sets_coordinates = any patch in patches {
+    patch.replaces(area.coordinates) and patch.text == coordinates_text(area, polygons)
+  }
+
+  (sets_kind or not must_become_multi(area, polygons))
+    and (sets_coordinates or holds_already(area, polygons))
+}
+
 // There are none if the area is right already.
 pub fn patches_for(area: Area, polygons: [Text]) -> List<Patch> {
+  claim every patch in result { is_needed(patch, area, polygons) }
+  claim are_enough(result, area, polygons)
+
   var patches = List<Patch>()
   if not area.is_multi and polygons.size > 1 {
     patches.push(area.kind.replaced_by(`"MultiPolygon"`))
