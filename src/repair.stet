@@ -1,4 +1,6 @@
 // Rebuilds one feature's polygons, or says why it can't.
+part proofs/repair
+
 import ./geojson { Area, Feature, Malformed, Position }
 import ./nesting { Polygon }
 import ./numeral { Places }
@@ -110,6 +112,21 @@ fn outlines_of(rings: [[Position]], places: Places) -> List<List<Point>> {
 
 spec fn directions(rings: [[Position]], places: Int) -> [Bool] {
   rings.map(ring => plane.ring_area(scaled(ring, places)) > 0)
+}
+
+// Whichever way a ring was drawn, it's written closed, never clockwise if it's a boundary, and
+// never counterclockwise if it's a hole.
+pub proof fn rings_face_the_right_way(rings: [[Position]], places: Int, at: Int) {
+  require 0 <= at < rings.size, rings[at].size > 0
+
+  boundary = writing.facing(true, rings, directions(rings, places), at)
+  hole = writing.facing(false, rings, directions(rings, places), at)
+  area = plane.ring_area(scaled(rings[at], places))
+  claim plane.ring_area(scaled(boundary, places)) == area.abs()
+  claim plane.ring_area(scaled(hole, places)) == -area.abs()
+  claim every ring in [boundary, hole] { writing.is_same_place(ring[0], ring[ring.size - 1]) }
+
+  mending_keeps_the_area(rings[at], places)
 }
 
 spec fn texts(polygons: [Polygon], areas: [Area], layout: Layout) -> [[u8]] {

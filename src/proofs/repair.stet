@@ -1,0 +1,34 @@
+part of repair
+
+proof fn mending_keeps_the_area(ring: [Position], places: Int) {
+  require ring.size > 0
+
+  points = scaled(ring, places)
+  claim plane.ring_area(scaled(writing.mended(ring, false), places)) == plane.ring_area(points)
+  claim plane.ring_area(scaled(writing.mended(ring, true), places)) == -plane.ring_area(points)
+
+  closed = scaled(writing.mended(ring, false), places)
+  prove closed == points or closed == points + [points[0]]
+  prove scaled(writing.mended(ring, true), places) == closed.reversed()
+  reversing_negates_the_sweep(closed)
+}
+
+proof fn reversing_negates_the_sweep(points: [ExactPoint]) {
+  decreases points.size
+  claim plane.swept_area(points.reversed()) == -plane.swept_area(points)
+
+  if points.size >= 2 {
+    reversing_negates_the_sweep(points[1..])
+    sweep_from_the_front(points)
+    prove points.reversed() == points[1..].reversed() + [points[0]]
+  }
+}
+
+proof fn sweep_from_the_front(points: [ExactPoint]) {
+  require points.size >= 2
+  decreases points.size
+  claim plane.swept_area(points)
+    == plane.cross(points[0], points[1]) + plane.swept_area(points[1..])
+
+  if points.size > 2 { sweep_from_the_front(points[..points.size - 1]) }
+}
