@@ -64,14 +64,41 @@ fn read_feature(whole: Value) -> Feature {
   feature
 }
 
+// Whether the area's `kind` and `coordinates` are the members of a Polygon or a MultiPolygon, which
+// is this geometry or is in it by way of GeometryCollections.
+pub spec fn Area.is_in(self, geometry: Value) -> Bool {
+  decreases geometry.end - geometry.from
+  claim if result { geometry.encloses(@kind) and geometry.encloses(@coordinates) }
+
+  members = geometry.members() else return false
+  kind = members.get("type") else return false
+  if kind.as_text() == "GeometryCollection" {
+    list = members.get("geometries") else return false
+    parts = list.items() else return false
+    return any part in parts { @is_in(part) }
+  }
+
+  kind.as_text() == (if @is_multi { "MultiPolygon" } else { "Polygon" })
+    and @kind == kind
+    and members.get("coordinates") == @coordinates
+}
+
 // Returns the areas that have rings, in the file's order.
 pub fn Feature.read_areas(self) -> List<Area> {
+  claim if succeeds {
+    @geometry is some(geometry) and every area in result { area.is_in(geometry) }
+  }
+
   geometry = @geometry else fail Malformed.no_geometry
   areas_in(geometry) catch TooDeep(_) { fail Malformed.too_deep }
 }
 
 fn areas_in(geometry: Value) -> List<Area> {
   max_depth 100
+
+  claim if succeeds {
+    every area in result { area.is_in(geometry) }
+  }
 
   if geometry.is_null() { return [] }
   members = geometry.members() else fail Malformed.unknown_type

@@ -25,6 +25,19 @@ pub fn repair(feature: Feature) -> Outcome {
   // A feature is only changed if its rings were surveyed, and no fault was found.
   claim if result is :repaired(_) { last survey.survey returned :sound(_) }
 
+  // A patch covers just the `coordinates` or the `type` of one of the feature's polygons.
+  claim if feature.read_areas() returns areas and feature.geometry is some(geometry) {
+    every patch in result.patches() {
+      any area in areas {
+        area.is_in(geometry) and (patch.replaces(area.coordinates) or patch.replaces(area.kind))
+      }
+    }
+  }
+
+  claim every patch in result.patches() {
+    feature.geometry is some(geometry) and patch.is_within(geometry)
+  }
+
   claim (result is :unreadable(_)) == (feature.read_areas() fails _)
 
   // The survey is of all the rings that were read. Its faults are passed on, and if it has none,
@@ -166,6 +179,11 @@ fn rebuild(
   proved require rings == all_rings(areas) and arranged.size == areas.size
 
   claim writes_out(result, arranged, areas, layout)
+  claim every patch in result.patches() {
+    any area in areas {
+      patch.replaces(area.coordinates) or patch.replaces(area.kind)
+    }
+  }
 
   var patches = List<Patch>()
   for at, area in areas {

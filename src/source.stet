@@ -19,14 +19,16 @@ pub fn parse(document: Str) -> Value {
   options = json.Options { allow_duplicates: true, keep_deeper_raw: true }
   _ = json.parse_with(document, options)
   start = if document.starts_with(byte_order_mark) { byte_order_mark.size } else { 0 }
-  value_at(document, document.bytes.skip(start, spaces))
+  value_at(document, document.bytes.skip(start, spaces), limit: document.size)
 }
 
-fn value_at(document: Str, from: Size) -> Value {
-  Value { document, from, end: end_of_value(document, from) }
+fn value_at(document: Str, from: Size, limit: Size) -> Value {
+  Value { document, from, end: end_of_value(document.bytes[..limit], from) }
 }
 
 fn end_of_value(document: [u8], from: Size) -> Size {
+  claim result <= document.size
+
   if document[from] is not '"' | '[' | '{' { return document.skip(from, scalar_chars) }
   var at = from, depth = 0
   loop {
@@ -59,16 +61,44 @@ pub fn Value.is_array(self) -> Bool { @document[@from] == '[' }
 // Returns a string's contents, or none for any other value.
 pub fn Value.as_text(self) -> Text? { json.unquote(@written()) }
 
+pub spec fn Value.encloses(self, inner: Value) -> Bool { @from < inner.from and inner.end < @end }
+
+pub spec fn Value.is_apart_from(self, other: Value) -> Bool {
+  @end <= other.from or other.end <= @from
+}
+
+// The values are inside this one, each after the one before.
+pub spec fn Value.encloses_in_order(self, values: [Value]) -> Bool {
+  every at, value in values {
+    @encloses(value) and every earlier in 0..at { values[earlier].end <= value.from }
+  }
+}
+
 pub fn Value.items(self) -> List<Value>? {
+  claim if result is some(items) { @encloses_in_order(items) }
+
   if @is_array() { @children() } else { none }
 }
 
 // Returns an object's members. Of two with one name the last counts, as it does in most readers.
 pub fn Value.members(self) -> Map<Text, Value>? {
+  claim if result is some(members) {
+    every name, value in members {
+      @encloses(value)
+        and every other_name, other in members { other_name == name or value.is_apart_from(other) }
+    }
+  }
+
   if @document[@from] != '{' { return none }
   var members = Map<Text, Value>()
   children = @children()
   for at in 0..children.size by 2 {
+    invariant every name, value in members {
+      @encloses(value)
+        and (at >= children.size or value.end <= children[at].from)
+        and every other_name, other in members { other_name == name or value.is_apart_from(other) }
+    }
+
     members[children[at].as_text() else panic("a name is a string")] = children[at + 1]
   }
 
@@ -77,9 +107,11 @@ pub fn Value.members(self) -> Map<Text, Value>? {
 
 // An array's items, or an object's names and values by turns.
 fn Value.children(self) -> List<Value> {
+  claim @encloses_in_order(result)
+
   var children = List<Value>(), at = @document.bytes.skip(@from + 1, separators)
   while at < @end - 1 {
-    child = value_at(@document, at)
+    child = value_at(@document, at, limit: @end - 1)
     children.push(child)
     at = @document.bytes.skip(child.end, separators)
   }
@@ -88,6 +120,10 @@ fn Value.children(self) -> List<Value> {
 }
 
 pub spec fn Patch.replaces(self, value: Value) -> Bool { @from == value.from and @end == value.end }
+
+pub spec fn Patch.is_within(self, value: Value) -> Bool {
+  value.from <= @from and @end <= value.end
+}
 
 pub fn Value.replaced_by(self, take text: Text) -> Patch { Patch { from: @from, end: @end, text } }
 
