@@ -1,6 +1,6 @@
 // Repairs a whole map.
 import scan
-import ./geojson
+import ./geojson { Feature }
 import ./repair
 import ./report { Report }
 import ./source { Patch }
@@ -8,14 +8,51 @@ import ./source { Patch }
 pub data Fixed { map: List<u8>, report: Report }
 
 pub fn fix(document: Str) -> Fixed {
+  // The map is the document with the patches of each feature's repair, and no others.
+  claim if succeeds {
+    last geojson.read_features(root) returned features
+      and root == source.parse(document)
+      and last source.apply(original, patches) returned map
+      and original == document
+      and result.map == map
+      and patches == features.flat_map(feature => repair.repair(feature).patches())
+  }
+
+  // Nothing changes in a feature that isn't repaired, or in the properties or other members of one
+  // that is.
+  claim before source.apply(_, patches) {
+    last geojson.read_features returned features and every feature in features {
+      every patch in patches {
+        spares_all_but_geometry(patch, feature)
+          and (patch.avoids(feature.whole) or repair.repair(feature) is :repaired(_))
+      }
+    }
+  }
+
   features = geojson.read_features(source.parse(document))
   lines = scan.LineIndex(document)
   var patches = List<Patch>(), findings = Report()
-  for feature in features {
+  for at, feature in features {
+    invariant patches == features[..at].flat_map(done => repair.repair(done).patches())
+    invariant every patch in patches {
+      any done in 0..at {
+        repair.repair(features[done]) is :repaired(_)
+          and features[done].geometry is some(geometry)
+          and patch.is_within(geometry)
+      }
+    }
+
     outcome = repair.repair(feature)
     findings.add(feature, lines.line_at(feature.whole.from), outcome)
     if take outcome is :repaired(more) { patches.append(more) }
   }
 
   Fixed { map: source.apply(document, patches), report: findings }
+}
+
+// A geometry by itself has no members but its own.
+spec fn spares_all_but_geometry(patch: Patch, feature: Feature) -> Bool {
+  members = feature.whole.members() else return true
+  feature.geometry == feature.whole
+    or every name, value in members { name == "geometry" or patch.avoids(value) }
 }

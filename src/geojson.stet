@@ -41,8 +41,26 @@ fn kind_of(members: Map<Text, Value>) -> Kind? {
   Kind.all.first_where(kind => kind.name_in_file == name)
 }
 
+// A feature's geometry is the member of that name.
+pub spec fn Feature.has_own_geometry(self) -> Bool {
+  @geometry == if @whole.members() is some(members) { members.get("geometry") } else { none }
+}
+
 // A geometry by itself counts as a feature.
 pub fn read_features(root: Value) -> List<Feature> {
+  // No feature is left out.
+  claim if succeeds and root.members() is some(members) {
+    match members.get("type")?.as_text() {
+      some("FeatureCollection") => members.get("features")?.items()
+          == result.map(feature => feature.whole)
+        and every feature in result { feature.has_own_geometry() }
+      some("Feature") => result is [only] and only.whole == root and only.has_own_geometry()
+      else => result is [only] and only.whole == root and only.geometry == root
+    }
+  }
+
+  claim if succeeds { are_separate(result) }
+
   members = root.members() else fail NotGeoJson {}
   match kind_of(members) else fail NotGeoJson {} {
     :feature_collection => {
@@ -54,7 +72,17 @@ pub fn read_features(root: Value) -> List<Feature> {
   }
 }
 
+// The features don't overlap, and each one's geometry is part of it.
+pub spec fn are_separate(features: [Feature]) -> Bool {
+  every at, feature in features {
+    (feature.geometry == feature.whole or feature.has_own_geometry())
+      and every earlier in 0..at { features[earlier].whole.end <= feature.whole.from }
+  }
+}
+
 fn read_feature(whole: Value) -> Feature {
+  claim result.whole == whole and result.has_own_geometry()
+
   members = whole.members() else return Feature { whole, geometry: none }
   var feature = Feature { whole, geometry: members.get("geometry"), id: members.get("id") }
   for key, value in members.get("properties")?.members() else Map() {

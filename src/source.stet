@@ -125,6 +125,8 @@ pub spec fn Patch.is_within(self, value: Value) -> Bool {
   value.from <= @from and @end <= value.end
 }
 
+pub spec fn Patch.avoids(self, value: Value) -> Bool { @end <= value.from or value.end <= @from }
+
 pub fn Value.replaced_by(self, take text: Text) -> Patch { Patch { from: @from, end: @end, text } }
 
 // The document as far as the end of the last patch, with the patches in place.
@@ -148,6 +150,7 @@ pub fn apply(document: [u8], patches: [Patch]) -> List<u8> {
   claim result
     == patched_start(document, patches) + between(document, end_of(patches), document.size)
   claim if patches.is_empty() { result == document }
+  claim every at in 1..patches.size { patches[at - 1].end <= patches[at].from }
 
   var output = List<u8>(), kept_from = 0
   for patch in patches {
