@@ -29,11 +29,20 @@ pub fn fix(document: Str) -> Fixed {
     }
   }
 
+  // The report has a problem just when some feature was left as it was for one.
+  claim if succeeds {
+    last geojson.read_features returned features
+      and result.report.has_problems()
+        == features.any(feature => repair.repair(feature).is_problem())
+  }
+
   features = geojson.read_features(source.parse(document))
   lines = scan.LineIndex(document)
   var patches = List<Patch>(), findings = Report()
   for at, feature in features {
     invariant patches == features[..at].flat_map(done => repair.repair(done).patches())
+    invariant findings.has_problems()
+      == features[..at].any(done => repair.repair(done).is_problem())
     invariant every patch in patches {
       any done in 0..at {
         repair.repair(features[done]) is :repaired(_)

@@ -16,12 +16,20 @@ data Options {
 
 Options is cli.Cli { map as "MAP", out as "-o --out", report as "-r --report" }
 
+// Files are only changed by `write`, so the claims on `run` cover every change.
+claim never uses files except [files.read, write]
+claim never uses write except [run]
+
 const outputs_clash = "--out and --report are the same file"
 
 // The ways that a run can fail. Each one holds the message for the user.
 type Failure = bad_input(Text) | write_failed(Text)
 
 fn read_and_fix(map: Path) -> Fixed {
+  claim if succeeds {
+    last io.read_text(path, _) returned text and identical(path, map) and result == fixer.fix(text)
+  }
+
   fixer.fix(io.read_text(map)) catch e {
     fail Failure.bad_input(match e {
       io.Error(problem) => "{problem}"
@@ -38,12 +46,34 @@ fn refuse_same_file(first: cli.File?, second: cli.File?, message: Str) {
 }
 
 fn write(file: cli.File?, contents: [u8], what: Str) {
+  claim never uses files except [io.save_or_print]
+  claim before io.save_or_print(path, _) { identical(path, file?.path()) }
+
   io.save_or_print(file?.path(), add => add(contents)) catch e {
     fail Failure.write_failed("couldn't write the {what}: {e}")
   }
 }
 
 fn run(options: Options) -> u8 {
+  // No file is written until the system has said that it isn't the original map.
+  claim before write(output, _, _) {
+    if output is some(file) {
+      any io.is_same_file(first, second) returned false {
+        identical(first, options.map.path()) and identical(second, file.path())
+      }
+    }
+  }
+
+  // A run that succeeds has written the repaired map, and its exit code tells of any problem.
+  claim if succeeds {
+    last read_and_fix(map) returned fixed
+      and identical(map, options.map.path())
+      and last write(output, contents, _) returned _
+      and identical(output, options.out)
+      and contents == fixed.map
+      and result == if fixed.report.has_problems() { 1 } else { 0 }
+  }
+
   refuse_same_file(options.map, options.out, "--out would overwrite the original map")
   refuse_same_file(options.map, options.report, "--report would overwrite the original map")
   refuse_same_file(options.out, options.report, outputs_clash)

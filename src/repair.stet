@@ -21,6 +21,8 @@ pub spec fn Outcome.patches(self) -> [Patch] {
   if self is :repaired(patches) { patches } else { [] }
 }
 
+pub spec fn Outcome.is_problem(self) -> Bool { self is :needs_redrawing(_, _) | :unreadable(_) }
+
 pub fn repair(feature: Feature) -> Outcome {
   // A feature is only changed if its rings were surveyed, and no fault was found.
   claim if result is :repaired(_) { last survey.survey returned :sound(_) }

@@ -16,6 +16,8 @@ pub fn Report.new() -> Report { Report {} }
 
 // Features have to be added in the file's order. `line` is where this one starts.
 pub fn Report.add(edit self, feature: Feature, line: Int, outcome: Outcome) {
+  claim @has_problems() == ((old self).has_problems() or outcome.is_problem())
+
   match outcome {
     :unchanged => @unchanged += 1
     :repaired(_) => @repaired += 1
