@@ -1,18 +1,35 @@
 // Bounding boxes, and an index of them, so that only nearby edges and rings need to be compared.
 part proofs/bounds
 
-import ./plane { Point }
+import ./plane { Edge, Point }
 import ./whole { Whole, greater, lesser }
 
 pub data Bounds { west: Whole, south: Whole, east: Whole, north: Whole }
 
 pub fn Bounds.around(a: Point, b: Point) -> Bounds {
+  claim result.holds(Edge { from: a, to: b })
+
   Bounds {
     west: lesser(a.x, b.x),
     south: lesser(a.y, b.y),
     east: greater(a.x, b.x),
     north: greater(a.y, b.y),
   }
+}
+
+pub spec fn Bounds.holds(self, edge: Edge) -> Bool { @has(edge.from) and @has(edge.to) }
+
+spec fn Bounds.has(self, point: Point) -> Bool {
+  @west.value() <= point.x.value() <= @east.value()
+    and @south.value() <= point.y.value() <= @north.value()
+}
+
+pub proof fn boxes_of_a_cut_meet(box: Bounds, edge: Edge, other_box: Bounds, other: Edge) {
+  claim if box.holds(edge) and other_box.holds(other) and edge.passes_through(other) {
+    other_box.shares_a_point(box)
+  }
+
+  if edge.passes_through(other) { plane.cutting_edges_overlap(edge, other) }
 }
 
 pub spec fn Bounds.covers(self, other: Bounds) -> Bool {

@@ -1,5 +1,7 @@
 // Exact tests on points and edges. All of a feature's coordinates are scaled by one power of ten to
 // make them whole, so nothing here is rounded.
+part proofs/plane
+
 import big
 import ./numeral
 import ./whole { Whole }
@@ -116,8 +118,39 @@ fn is_between(number: Whole, a: Whole, b: Whole) -> Bool {
     and not (a.is_below(number) and b.is_below(number))
 }
 
+// Each edge's ends are strictly on opposite sides of the other.
+pub spec fn Edge.passes_through(self, other: Edge) -> Bool {
+  are_opposite(signed_area(@from, @to, other.from), signed_area(@from, @to, other.to))
+    and are_opposite(
+      signed_area(other.from, other.to, @from),
+      signed_area(other.from, other.to, @to),
+    )
+}
+
+spec fn are_opposite(a: Int, b: Int) -> Bool { a < 0 < b or b < 0 < a }
+
+// The edge from the point at `at` to the next, or from the last point to the first.
+pub spec fn edge_of(points: [Point], at: Int) -> Edge {
+  require 0 <= at < points.size
+
+  Edge { from: points[at], to: points[if at + 1 < points.size { at + 1 } else { 0 }] }
+}
+
+// No edge of one ring passes through an edge of the other.
+pub spec fn never_cut(first: [Point], second: [Point]) -> Bool {
+  every at in 0..first.size { misses(edge_of(first, at), second) }
+}
+
+pub spec fn misses(edge: Edge, ring: [Point]) -> Bool {
+  every at in 0..ring.size { not edge.passes_through(edge_of(ring, at)) }
+}
+
 // Whether two edges pass through each other, at a point that's an end of neither.
-pub fn Edge.cuts(self, other: Edge) -> Bool { @separates(other) and other.separates(self) }
+pub fn Edge.cuts(self, other: Edge) -> Bool {
+  claim result == @passes_through(other)
+
+  @separates(other) and other.separates(self)
+}
 
 fn Edge.separates(self, other: Edge) -> Bool {
   (side(@from, @to, other.from), side(@from, @to, other.to)) is (:left, :right) | (:right, :left)

@@ -1,5 +1,5 @@
 // How two rings lie. They cross if they share some ground, and each also has ground of its own.
-import ./plane { Point }
+import ./plane { Point, edge_of, never_cut }
 import ./ring { Place, Ring, Spoke, enough_places }
 
 pub type Relation = apart | first_inside | second_inside | same_area | crossing(List<Place>)
@@ -13,6 +13,8 @@ data Ground { shared: Bool = false, first_only: Bool = false, second_only: Bool 
 
 // Neither ring may have a flaw.
 pub fn relate(first: Ring, second: Ring) -> Relation {
+  claim result is :crossing(_) or never_cut(first.corners, second.corners)
+
   contact = find_contact(first, second)
   if contact.cuts.is_empty() and contact.touches.is_empty() {
     if second.encloses(first.corners[0]) { return :first_inside }
@@ -24,6 +26,8 @@ pub fn relate(first: Ring, second: Ring) -> Relation {
   var seen = Ground {}, crossings = copy contact.cuts
   var first_leaves = List<Place>(), second_leaves = List<Place>()
   for touch in contact.touches {
+    invariant crossings.size >= contact.cuts.size
+
     here = ground_around(touch, first, second)
     seen = seen.plus(here)
     if here.is_mixed() { crossings.push(:corner(touch)) }
@@ -53,12 +57,26 @@ pub fn relate(first: Ring, second: Ring) -> Relation {
 pub fn find_cuts(first: Ring, second: Ring) -> List<Place> { find_contact(first, second).cuts }
 
 fn find_contact(first: Ring, second: Ring) -> Contact {
+  claim if result.cuts.is_empty() { never_cut(first.corners, second.corners) }
+
   // Walking the shorter ring keeps a large zone with many small parks quick.
   if second.corners.size < first.corners.size { return find_contact(second, first) }
   var cuts = List<Place>(), touches = List<Point>()
   for at in 0..first.corners.size {
+    invariant if cuts.is_empty() {
+      every done in 0..at { plane.misses(edge_of(first.corners, done), second.corners) }
+    }
+
     edge = first.edge(at)
-    for other_at in second.edges_near(edge.from, edge.to) {
+    spec earlier = cuts
+    nearby = second.edges_near(edge.from, edge.to)
+    for count, other_at in nearby {
+      invariant if cuts.is_empty() {
+        earlier.is_empty() and every done in nearby[..count] {
+          if done < second.corners.size { not edge.passes_through(edge_of(second.corners, done)) }
+        }
+      }
+
       other = second.edge(other_at)
       if other.has(edge.from) { touches.push(edge.from) }
       if edge.has(other.from) { touches.push(other.from) }

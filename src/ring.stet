@@ -1,6 +1,6 @@
 // One ring's shape: which way it runs, what it encloses, and whether it's badly drawn.
 import ./bounds { Bounds, Index }
-import ./plane { Edge, Point }
+import ./plane { Edge, Point, edge_of }
 
 // A scribbled ring can cross itself millions of times, so a search stops once it has more than
 // this.
@@ -18,6 +18,8 @@ pub type Ring {
   // This means nothing if the ring has a flaw.
   pub readonly is_counterclockwise: Bool,
 }
+  claim @edge_index.boxes().size == @corners.size
+  claim every at, box in @edge_index.boxes() { box.holds(edge_of(@corners, at)) }
 
 // A direction in which a ring leaves or reaches a point. Each visit to the point has one spoke of
 // each kind, and is named by the edge that it leaves along.
@@ -44,15 +46,32 @@ pub fn Ring.through(take points: List<Point>) -> Ring? {
   Ring { corners, edge_index: Index(boxes), is_counterclockwise }
 }
 
-pub fn Ring.extent(self) -> Bounds { @edge_index.extent() }
+pub fn Ring.extent(self) -> Bounds {
+  claim every at in 0..@corners.size { result.holds(edge_of(@corners, at)) }
+
+  @edge_index.extent()
+}
 
 // The edge that starts at corner `at`.
 pub fn Ring.edge(self, at: Size) -> Edge {
+  claim at < @corners.size and result == edge_of(@corners, at)
+
   Edge { from: @corners[at], to: @corners[(at + 1) % @corners.size] }
 }
 
 // Returns the positions of some edges, which include all that meet the line from `a` to `b`.
 pub fn Ring.edges_near(self, a: Point, b: Point) -> List<Size> {
+  claim every at in 0..@corners.size {
+    if (Edge { from: a, to: b }).passes_through(edge_of(@corners, at)) { result.has(at) }
+  } by {
+    bounds.boxes_of_a_cut_meet(
+      Bounds.around(a, b),
+      Edge { from: a, to: b },
+      @edge_index.boxes()[at],
+      edge_of(@corners, at),
+    )
+  }
+
   @edge_index.search(Bounds.around(a, b))
 }
 
@@ -93,11 +112,29 @@ pub fn Ring.encloses(self, point: Point) -> Bool {
 
 // Returns none if the inside is on the same side of every edge. The ring may still touch itself.
 pub fn Ring.find_flaw(self) -> Flaw? {
+  claim if result is none { plane.never_cut(@corners, @corners) }
+
   var crossings = List<Place>(), revisited = List<Point>()
   for at in 0..@corners.size {
+    invariant if crossings.is_empty() {
+      every done in 0..at {
+        every later in done + 1..@corners.size {
+          not edge_of(@corners, done).passes_through(edge_of(@corners, later))
+        }
+      }
+    }
+
     edge = @edge(at)
     var edges_here = 0
-    for other_at in @edges_near(edge.from, edge.to) {
+    spec earlier = crossings
+    nearby = @edges_near(edge.from, edge.to)
+    for count, other_at in nearby {
+      invariant if crossings.is_empty() {
+        earlier.is_empty() and every done in nearby[..count] {
+          if at < done < @corners.size { not edge.passes_through(edge_of(@corners, done)) }
+        }
+      }
+
       other = @edge(other_at)
       if other.has(edge.from) { edges_here += 1 }
       if at < other_at and edge.cuts(other) { crossings.push(:cut(edge, other)) }
@@ -108,7 +145,10 @@ pub fn Ring.find_flaw(self) -> Flaw? {
   }
 
   var retraced = List<Place>()
+  spec cuts = crossings
   for center in distinct(revisited) {
+    invariant crossings.size >= cuts.size
+
     spokes = @spokes_at(center)
     if has_overlap(center, spokes) {
       retraced.push(:corner(center))
