@@ -1,4 +1,6 @@
 // One ring's shape: which way it runs, what it encloses, and whether it's badly drawn.
+part proofs/ring
+
 import ./bounds { Bounds, Index }
 import ./plane { Edge, Point, edge_of }
 
@@ -25,10 +27,22 @@ pub type Ring {
 // each kind, and is named by the edge that it leaves along.
 pub data Spoke { toward: Point, is_outgoing: Bool, visit: Size }
 
+// Each edge between the points, unless it has no length, is one of the ring's.
+pub spec fn Ring.has_edges_of(self, points: [Point]) -> Bool {
+  every at in 0..points.size {
+    edge_of(points, at).from == edge_of(points, at).to
+      or any corner in 0..@corners.size { edge_of(@corners, corner) == edge_of(points, at) }
+  }
+}
+
 // Takes the points of an open or a closed ring. Returns none if they're all on one line.
 pub fn Ring.through(take points: List<Point>) -> Ring? {
   claim if result is some(ring) {
     ring.is_counterclockwise == (plane.ring_area(plane.values(old points)) > 0)
+  }
+
+  claim if result is some(ring) { ring.has_edges_of(old points) } by {
+    if result is some(ring) { corners_keep_edges(old points, ring) }
   }
 
   if points.is_empty() { return none }

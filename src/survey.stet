@@ -1,6 +1,8 @@
 // Compares all of one feature's rings, which are named by their positions.
+part proofs/survey
+
 import ./bounds
-import ./plane { Point }
+import ./plane { Point, never_cut }
 import ./relation { Relation }
 import ./ring { Place, Ring }
 
@@ -20,6 +22,14 @@ pub type Survey = sound(Layout) | faulty(List<Fault>)
 data Shape { position: Size, ring: Ring, has_flaw: Bool }
 
 pub fn survey(take outlines: List<List<Point>>) -> Survey {
+  // However slightly one edge passes through another, of its own ring or not, there's a fault.
+  claim if result is :sound(_) {
+    every first in old outlines {
+      every second in old outlines { never_cut(first, second) }
+    }
+  }
+
+  claim result is not :faulty([])
   claim if result is :sound(layout) {
     layout.containers.size == (old outlines).size
       and layout.is_counterclockwise
@@ -28,7 +38,14 @@ pub fn survey(take outlines: List<List<Point>>) -> Survey {
 
   var containers = List.filled(outlines.size, List<Size>()), faults = List<Fault>()
   shapes = trace_shapes(outlines, edit faults)
-  for (first_at, second_at) in bounds.meeting_pairs(shapes.map(shape => shape.ring.extent())) {
+  spec is_traced = faults.is_empty()
+  extents = shapes.map(shape => shape.ring.extent())
+  pairs = bounds.meeting_pairs(extents)
+  for count, (first_at, second_at) in pairs {
+    invariant if faults.is_empty() {
+      is_traced and every pair in pairs[..count] { are_uncut(shapes, pair.0, pair.1) }
+    }
+
     first = shapes[first_at].position
     second = shapes[second_at].position
     match compare(shapes[first_at], shapes[second_at]) {
@@ -41,6 +58,7 @@ pub fn survey(take outlines: List<List<Point>>) -> Survey {
   }
 
   if not faults.is_empty() { return :faulty(faults) }
+  proof no_outlines_cut(old outlines, shapes, extents)
   :sound(Layout {
     is_counterclockwise: shapes.map(shape => shape.ring.is_counterclockwise),
     containers,
@@ -49,7 +67,10 @@ pub fn survey(take outlines: List<List<Point>>) -> Survey {
 
 spec fn are_traced(shapes: [Shape], outlines: [List<Point>]) -> Bool {
   shapes.size == outlines.size and every at, shape in shapes {
-    shape.ring.is_counterclockwise == (plane.ring_area(plane.values(outlines[at])) > 0)
+    shape.ring.has_edges_of(outlines[at])
+      and not shape.has_flaw
+      and never_cut(shape.ring.corners, shape.ring.corners)
+      and shape.ring.is_counterclockwise == (plane.ring_area(plane.values(outlines[at])) > 0)
   }
 }
 
@@ -80,6 +101,10 @@ fn trace_shapes(take outlines: List<List<Point>>, edit faults: List<Fault>) -> L
 }
 
 fn compare(first: Shape, second: Shape) -> Relation {
+  claim if not first.has_flaw and not second.has_flaw {
+    result is :crossing(_) or never_cut(first.ring.corners, second.ring.corners)
+  }
+
   if not first.has_flaw and not second.has_flaw { return relation.relate(first.ring, second.ring) }
 
   // A flawed ring has no clear inside, but whoever redraws it should hear what else it cuts.
