@@ -34,8 +34,14 @@ expect_text report 'ring 1 crosses itself at [1, 1]'
 
 cp open original
 ln -s open link
-expect_exit 2 "$PROGRAM" open --out link
-cmp original open
+ln open second_name
+for option in --out --report; do
+  for name in link second_name; do
+    expect_exit 2 "$PROGRAM" open "$option" "$name"
+    expect_exit 2 "$PROGRAM" "$name" "$option" open
+    cmp original open
+  done
+done
 
 expect_exit 2 "$PROGRAM" missing
 expect_text err 'no such file or folder'
