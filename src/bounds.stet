@@ -98,7 +98,6 @@ pub fn Index.new(take boxes: List<Bounds>) -> Index {
   var levels = List<List<Bounds>>(), level = boxes
   while level.size > 1 {
     invariant level.size > 0 and (levels + [level])[0] == old boxes
-    invariant every at in 1..levels.size { covers_groups(levels[at], levels[at - 1]) }
     invariant if levels.last() is some(below) { covers_groups(level, below) }
 
     above = level.chunks(group_size).map(group => union(group))
@@ -141,6 +140,8 @@ fn Index.search_group(self, level: Size, group: Size, wanted: Bounds, edit found
   }
 
   boxes = @levels[level]
+
+  // Each given box is covered by its ancestor here, so skipping one that's missed loses nothing.
   prove every leaf, box in @boxes() {
     0 <= ancestor(leaf, level) < boxes.size and boxes[ancestor(leaf, level)].covers(box)
   } by {
@@ -148,7 +149,6 @@ fn Index.search_group(self, level: Size, group: Size, wanted: Bounds, edit found
   }
 
   for at in group * group_size..min((group + 1) * group_size, boxes.size) {
-    invariant every earlier in old found { found.has(earlier) }
     invariant every leaf, box in @boxes() {
       if box.shares_a_point(wanted) and group * group_size <= ancestor(leaf, level) < at {
         found.has(leaf)
@@ -171,7 +171,6 @@ pub fn meeting_pairs(boxes: [Bounds]) -> List<(Size, Size)> {
   if boxes.is_empty() { return [] }
   var order = List<Size>.filled_by(boxes.size, at => at)
   gather_neighbors(edit order, boxes, is_by_longitude: true)
-  prove every at in 0..boxes.size { order.has(at) }
   index = Index(order.map(at => boxes[at]))
   var pairs = List<(Size, Size)>()
   for first, box in boxes {

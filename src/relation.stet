@@ -26,8 +26,6 @@ pub fn relate(first: Ring, second: Ring) -> Relation {
   var seen = Ground {}, crossings = copy contact.cuts
   var first_leaves = List<Place>(), second_leaves = List<Place>()
   for touch in contact.touches {
-    invariant crossings.size >= contact.cuts.size
-
     here = ground_around(touch, first, second)
     seen = seen.plus(here)
     if here.is_mixed() { crossings.push(:corner(touch)) }

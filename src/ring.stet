@@ -159,10 +159,7 @@ pub fn Ring.find_flaw(self) -> Flaw? {
   }
 
   var retraced = List<Place>()
-  spec cuts = crossings
   for center in distinct(revisited) {
-    invariant crossings.size >= cuts.size
-
     spokes = @spokes_at(center)
     if has_overlap(center, spokes) {
       retraced.push(:corner(center))

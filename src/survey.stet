@@ -80,8 +80,6 @@ fn trace_shapes(take outlines: List<List<Point>>, edit faults: List<Fault>) -> L
 
   var shapes = List<Shape>()
   for position, points in take outlines {
-    invariant if faults.is_empty() { are_traced(shapes, (old outlines)[..position]) }
-
     traced = Ring.through(points) else {
       faults.push(:no_area(position))
       continue

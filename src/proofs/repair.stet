@@ -20,7 +20,6 @@ proof fn reversing_negates_the_sweep(points: [ExactPoint]) {
   if points.size >= 2 {
     reversing_negates_the_sweep(points[1..])
     sweep_from_the_front(points)
-    prove points.reversed() == points[1..].reversed() + [points[0]]
   }
 }
 

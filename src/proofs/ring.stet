@@ -29,7 +29,6 @@ proof fn corners_keep_edges(points: [Point], ring: Ring) {
   claim ring.has_edges_of(points)
 
   dedup_keeps_the_start(points)
-  prove kept[0] == points[0] and kept[kept.size - 1] == points[points.size - 1]
   prove every at in 1..kept.size {
     edge_of(ring.corners, at - 1) == Edge { from: kept[at - 1], to: kept[at] }
   }

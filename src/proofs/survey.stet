@@ -33,7 +33,6 @@ proof fn no_outlines_cut(outlines: [List<Point>], shapes: [Shape], extents: [bou
       shapes[second].ring.corners,
       extents[second],
     )
-    prove are_uncut(shapes, first, second)
     same_edges_never_cut(outlines[first], shapes[first].ring, outlines[second], shapes[second].ring)
   }
 }

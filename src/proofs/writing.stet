@@ -8,7 +8,6 @@ proof fn words_are_all_but_spaces(text: [u8]) {
   if start < text.size {
     end = text.word_end(start + 1)
     words_are_all_but_spaces(text[end..])
-    prove text == text[..start] + text[start..end] + text[end..]
     prove compact(text[..start]) == []
     prove compact(text[start..end]) == text[start..end]
   }
