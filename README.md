@@ -33,20 +33,38 @@ rings nested one inside the next, or of long slanted edges side by side, take ti
 the square of their number. [NOTES.md](NOTES.md) has the finer rules, such as for rings that touch.
 
 ## What's proved
-- Given which rings are inside which, a ring is made a hole just when it's inside an odd number. Each
-  hole is given to exactly one boundary, which is the ring directly around it.
-- Closing and reversing a ring keeps every point's text, in order or in reverse order, and adds at
-  most a copy of the first point.
-- A feature is only changed if the search for crossings and other faults ran, and found none.
-- The output is the input, byte for byte, outside the spans that were chosen for replacing.
-- Once coordinates are read, comparing two of them, and telling which side of a line a point is on,
-  are exact for numbers of any size.
+The proofs are about runs that don't panic. They start from the values that were found in the JSON
+text and the rings that were gathered from them, both of which are only tested.
+
+- **Numbers are exact.** A point's x and y are the numbers that its digits spell, and nothing is
+  rounded in scaling or comparing them, or in telling which side of a line a point is on.
+- **A zone is left for redrawing if any of its edges passes through another,** however slightly, in
+  one ring or in two. All of the rings that were gathered are searched. Finding rings that cross
+  only at a corner, or along a shared stretch, is only tested, and so is not reporting a good zone.
+- **Each ring of a repaired zone is written exactly once.** It keeps every point's text but for white
+  space, in order or in reverse order, and gains at most a copy of its first point.
+- **A ring is a hole just when it's inside an odd number of others,** and it's written under the
+  boundary directly around it. Finding which rings are inside which is only tested.
+- **Those rings are closed, no boundary runs clockwise, and no hole runs counterclockwise,** by the
+  sign of its area. That a ring with no area is reported instead is only tested.
+- **Only a repaired polygon's `coordinates` and `type` change.** Every other byte is kept, including
+  each feature's properties, and the whole of a feature that's reported or needed no repair.
+- **A run that finishes exits with 1 just when a feature was left** for redrawing or as unreadable,
+  and otherwise with 0.
+- **No file is written unless the system has said that it isn't the original map.** That doesn't
+  cover another program renaming files during the run, or the shell's `>`.
+
+## What's checked on each run
+- The spans that are replaced are in order and don't overlap, and each hole has a boundary directly
+  around it. If not, the run panics before it writes anything.
+- No file can be written but the two that the command line names.
 
 ## What's only tested
-- Finding the crossings, each ring's direction, and which rings are inside which. These are compared
-  with two slow models, on thousands of random rings that often touch (src/survey.tests and
-  test/model.py).
-- Reading the numbers and rings, choosing the spans to replace, and writing the polygons as JSON.
-- The report, the exit codes, the speed on large maps, and that a crash leaves no half-saved map.
-
-Each run checks that an output isn't the original map, and can write no file but the two it's given.
+- The steps that are named above. Two slow models judge thousands of random rings that often touch
+  (src/survey.tests and test/model.py). The second compares the whole output byte for byte, on
+  Polygons, MultiPolygons and GeometryCollections with odd brackets, spacing and member order.
+- The report's text. Both models check that each place is on the rings named. The second also checks
+  each line's fault, that something is wrong at each place, and how the place is rounded.
+- That a ring isn't closed again if its ends are equal but spelled differently.
+- Exit codes 2 and 3, the speed on large maps, that the saved file holds the repaired map, and that
+  a crash leaves no half-saved map.

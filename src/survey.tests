@@ -82,6 +82,7 @@ fn is_retraced(drawing: [Spot]) -> Bool {
   Set.of(middles).size < middles.size
 }
 
+// Paint can't show that a propeller crosses itself. None is drawn here, and ring.tests has one.
 fn is_well_drawn(drawing: [Spot]) -> Bool {
   windings = Set.of(paint(drawing) + [0])
   windings.size == 2 and (windings.has(1) or windings.has(-1)) and not is_retraced(drawing)
