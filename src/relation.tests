@@ -50,3 +50,10 @@ test "rings cross along a shared stretch" {
   park = either_way("6,1 8,1 8,2 10,2 10,4 8,4 8,5 6,5")
   expect relate(either_way(zone), park) == :crossing([:corner(point(8, 2)), :corner(point(8, 4))])
 }
+
+// Each ring has two lobes that meet at 2,2, and they share no ground.
+test "rings that pass through each other cross, whether or not the place is written as a corner" {
+  other = either_way("4,1 2,2 1,1 1,2 3,2")
+  expect relate(either_way("2,0 2,3 4,4 2,2 3,1"), other) is :crossing([:cut(_, _)])
+  expect relate(either_way("2,0 2,2 2,3 4,4 2,2 3,1"), other) == :crossing([:corner(point(2, 2))])
+}
