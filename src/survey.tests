@@ -198,3 +198,48 @@ test "two rings are judged as painting them would" {
 
   expect outcomes.size == 5
 }
+
+// Two triangles that meet at the origin, which is written as a corner both times.
+fn random_lobes(edit rng: random.Rng) -> List<Spot> {
+  List.filled_by(6, at => {
+    if at % 3 == 0 {
+      Spot { x: 0, y: 0 }
+    } else {
+      Spot { x: rng.below(5) - 2, y: rng.below(5) - 2 }
+    }
+  })
+}
+
+// The same line, without the corners at which it goes straight on.
+fn straightened(drawing: [Spot]) -> List<Spot> {
+  var kept = List<Spot>()
+  for at, (corner, next) in sides_of(drawing) {
+    previous = drawing[(at + drawing.size - 1) % drawing.size]
+    is_repeated = corner == previous or corner == next
+    if is_repeated or not passes_through([previous, next], corner) { kept.push(corner) }
+  }
+
+  kept
+}
+
+// A cut between corners is proved to be found, so this carries that over to crossings at corners.
+test "a corner on a straight line never changes how two rings are judged" {
+  var rng = random.new(3), drawings = List<List<Spot>>(), sound = 0
+  while drawings.size < 100 {
+    drawing = random_lobes(edit rng)
+    if straightened(drawing) != drawing and survey_drawings([drawing]) is :sound(_) {
+      drawings.push(drawing)
+    }
+  }
+
+  for first in drawings {
+    for second in drawings {
+      found = survey_drawings([first, second])
+      plain = survey_drawings([straightened(first), straightened(second)])
+      expect found == plain or (found is :faulty(_) and plain is :faulty(_))
+      if found is :sound(_) { sound += 1 }
+    }
+  }
+
+  expect sound > 300
+}

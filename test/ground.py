@@ -73,16 +73,21 @@ def is_flat(ring):
     return all(doubled_area(corners) == 0 for corners in itertools.combinations(set(ring), 3))
 
 
-def passes_through_itself(ring, point):
-    """Whether one visit to a point goes from one side of another visit to the other."""
+def visits(ring, point):
+    """Returns the angles of the way in and the way out, for each time that a ring is at a point."""
     def angle(toward):
         return math.atan2(toward[1] - point[1], toward[0] - point[0])
 
     sides = edges(ring)
-    visits = [sorted((angle(a), angle(after if b == point else b)))
-              for (a, b), (_, after) in zip(sides, sides[1:] + sides[:1])
-              if a != point and point in grid_points((a, b))]
-    return any(a < c < b < d for (a, b), (c, d) in itertools.permutations(visits, 2))
+    return [sorted((angle(a), angle(after if b == point else b)))
+            for (a, b), (_, after) in zip(sides, sides[1:] + sides[:1])
+            if a != point and point in grid_points((a, b))]
+
+
+def passes_through(first, second, point):
+    """Whether a ring goes from one side of a ring to the other at a point. They may be one ring."""
+    return any(a < c < b < d or c < a < d < b
+               for a, b in visits(first, point) for c, d in visits(second, point))
 
 
 def self_cuts(ring):
@@ -93,7 +98,7 @@ def self_cuts(ring):
 def is_well_drawn(ring):
     windings = {winding(ring, *point) for point in sample_points([ring])} - {0}
     return (windings in ({1}, {-1}) and not retraced_points(ring) and not self_cuts(ring)
-            and not any(passes_through_itself(ring, corner) for corner in ring))
+            and not any(passes_through(ring, ring, corner) for corner in ring))
 
 
 def kinds_of_ground(first, second, points):

@@ -1,5 +1,6 @@
 #!/usr/bin/env python3
 """Compares the built program's whole output, and its report, with a slow model's, on random maps."""
+import functools
 import itertools
 import json
 import math
@@ -29,7 +30,7 @@ def ring_fault(number, ring):
 
     # Around a point where a ring only touches itself, there's just its inside and its outside.
     tangles = [corner for corner in set(ring) - retraced
-               if ground.passes_through_itself(ring, corner)
+               if ground.passes_through(ring, ring, corner)
                or len({ground.winding(ring, *p) for p in ground.points_around(corner, [ring])}) > 2]
     if cuts or tangles:
         return Fault(f"ring {number} crosses itself", cuts, tangles)
@@ -43,9 +44,13 @@ def pair_fault(a, first, b, second):
     cuts = ground.cuts(itertools.product(ground.edges(first), ground.edges(second)))
     if not (ground.is_well_drawn(first) and ground.is_well_drawn(second)):
         return Fault(words, cuts) if cuts else None
-    if ground.relation(first, second) == "same":
-        return Fault(f"rings {a} and {b} enclose the same area")
+    meetings = ground.grid_points(first) & ground.grid_points(second)
     if ground.relation(first, second) != "crossing":
+        passes = [point for point in meetings if ground.passes_through(first, second, point)]
+        if cuts or passes:
+            return Fault(words, cuts, passes)
+        if ground.relation(first, second) == "same":
+            return Fault(f"rings {a} and {b} enclose the same area")
         return None
 
     # A crew mustn't be sent where the rings only meet back to back, or run along together.
@@ -54,7 +59,6 @@ def pair_fault(a, first, b, second):
         shared, first_only, second_only = ground.kinds_of_ground(first, second, around)
         return shared and (first_only or second_only)
 
-    meetings = ground.grid_points(first) & ground.grid_points(second)
     return Fault(words, cuts, [point for point in meetings if is_parting(point)])
 
 
@@ -114,6 +118,24 @@ def crowd():
     if rng.random() < 0.3:
         rings.insert(rng.randrange(len(rings)), random_ring(grid=9))
     return rings
+
+
+@functools.cache
+def pinched_rings():
+    """Returns each well-drawn ring of two triangles that meet in the middle of a block of nine."""
+    hub = (1, 1)
+    rim = [point for point in itertools.product(range(3), repeat=2) if point != hub]
+    rings = [(hub, a, b, hub, c, d) for a, b, c, d in itertools.permutations(rim, 4) if a < c]
+    return [ring for ring in rings if not ring_fault(0, ring)]
+
+
+def pinched_pair():
+    """Returns two rings that meet where each touches itself, and cover no ground that says they cross."""
+    while True:
+        rings = rng.choices(pinched_rings(), k=2)
+        if ground.relation(*rings) != "crossing":
+            seen["pinched", ground.relation(*rings) == "apart", ground.passes_through(*rings, (1, 1))] += 1
+            return rings
 
 
 # Each keeps the grid's shapes and directions. The last ones are beyond floats, and beyond 64 bits.
@@ -232,6 +254,7 @@ PROPELLER = ((0, 2), (4, 2), (4, 4), (0, 0), (2, 0), (2, 4))
 
 zones = [[random_ring() for _ in range(rng.randint(1, 4))] for _ in range(2000)]
 zones += [crowd() for _ in range(60)]
+zones += [pinched_pair() for _ in range(300)]
 zones += [[PROPELLER], [with_more_corners(PROPELLER)]]
 given, expected, reports = [], [], []
 line_number = 2
@@ -288,6 +311,7 @@ assert summary == (f"{len(given):,} features: {changed} repaired, {len(given) - 
 assert len(reports) > 100 and all(seen[kind] > 10 for kind in [
     (2, 0), (1, 1), (2, 1), "a hole in an island", ("crowded", False), ("crowded", True), "layout kept",
     *itertools.product(["Polygon", "MultiPolygon"], [0, 1, 2]),
+    ("pinched", True, True), ("pinched", True, False), ("pinched", False, False),
     ("ring N encloses no area", "elsewhere"),
     ("rings N and N enclose the same area", "elsewhere"),
     ("ring N doubles back on itself", "at a corner"),
