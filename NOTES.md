@@ -3,8 +3,9 @@
 ## Open questions about the spec
 - **Do rings that only touch count as crossing?** Taken as no. Rings may share points or stretches of
   boundary, and a ring may touch itself at a point. Such a feature is repaired, although a strict
-  validator may still object to a shared stretch. A ring that passes through itself does cross, even
-  if its inside is clear, as a three-bladed propeller's is.
+  validator may still object to a shared stretch. A ring that passes through itself or another ring at a
+  point does cross, even if the inside is clear, as a three-bladed propeller's is. Along a shared
+  stretch, two rings cross only if they overlap and each has ground of its own.
 - **What about rings that don't cross, but have no clear inside?** A ring with no area, a ring that
   doubles back along itself, and two rings around exactly the same area are reported, and the feature
   is left as it was. Any repair would be a guess.

@@ -1,4 +1,5 @@
-// How two rings lie. They cross if they share some ground, and each also has ground of its own.
+// How two rings lie. They cross if one passes through the other at a point, or if they share some
+// ground and each also has ground of its own.
 import ./plane { Point, edge_of, never_cut }
 import ./ring { Place, Ring, Spoke, enough_places }
 
@@ -24,9 +25,12 @@ pub fn relate(first: Ring, second: Ring) -> Relation {
   // Without cuts, each stretch of either ring starts at a touch, so every piece of ground shows
   // beside one.
   var seen = Ground {}, crossings = copy contact.cuts
-  var first_leaves = List<Place>(), second_leaves = List<Place>()
+  var first_leaves = List<Place>(), second_leaves = List<Place>(), passes = List<Place>()
   for touch in contact.touches {
-    here = ground_around(touch, first, second)
+    first_spokes = first.spokes_at(touch)
+    second_spokes = second.spokes_at(touch)
+    if pass_through_each_other(touch, first_spokes, second_spokes) { passes.push(:corner(touch)) }
+    here = ground_around(touch, first, first_spokes, second, second_spokes)
     seen = seen.plus(here)
     if here.is_mixed() { crossings.push(:corner(touch)) }
     if here.shared and here.first_only { first_leaves.push(:corner(touch)) }
@@ -41,6 +45,8 @@ pub fn relate(first: Ring, second: Ring) -> Relation {
     )
   }
 
+  // Where both rings touch themselves, they can pass through each other and leave the ground clear.
+  if not passes.is_empty() { return :crossing(passes) }
   if not seen.shared { return :apart }
   if seen.first_only {
     :second_inside
@@ -86,10 +92,35 @@ fn find_contact(first: Ring, second: Ring) -> Contact {
   Contact { cuts, touches: ring.distinct(touches) }
 }
 
+// Whether some visit of one ring has a spoke strictly on each side of some visit of the other.
+fn pass_through_each_other(center: Point, first: [Spoke], second: [Spoke]) -> Bool {
+  others = visits(second)
+  visits(first).any(((a, b)) => {
+    others.any(((c, d)) => are_in_order(center, [a, c, b, d]) or are_in_order(center, [c, a, d, b]))
+  })
+}
+
+// Returns where each visit's two spokes lead, in the order that they had.
+fn visits(spokes: [Spoke]) -> List<(Point, Point)> {
+  spokes.sorted_by(spoke => spoke.visit).chunks(2).map(pair => (pair[0].toward, pair[1].toward))
+}
+
+fn are_in_order(center: Point, points: [Point]) -> Bool {
+  for at in 1..points.size {
+    if not plane.is_earlier_around(center, points[at - 1], points[at]) { return false }
+  }
+
+  true
+}
+
 // Goes once around a point that's on both rings, and looks at the ground between each two spokes.
-fn ground_around(center: Point, first: Ring, second: Ring) -> Ground {
-  first_spokes = first.spokes_at(center)
-  second_spokes = second.spokes_at(center)
+fn ground_around(
+  center: Point,
+  first: Ring,
+  first_spokes: [Spoke],
+  second: Ring,
+  second_spokes: [Spoke],
+) -> Ground {
   var ground = Ground {}
   for spoke in first_spokes + second_spokes {
     is_in_first = is_inside_just_past(spoke.toward, center, first, first_spokes)
