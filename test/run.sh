@@ -48,3 +48,8 @@ expect_text err 'no such file or folder'
 
 expect_exit 0 "$PROGRAM" --help
 expect_text out usage
+
+# Without --report, standard error has the only copy of the report. With it, that's just a summary.
+with_no_stderr() { "$@" 2>&-; }
+expect_exit 3 with_no_stderr "$PROGRAM" crossed --out fixed
+expect_exit 1 with_no_stderr "$PROGRAM" crossed --out fixed --report report
