@@ -74,6 +74,18 @@ fn run(options: Options) -> u8 {
       and result == if fixed.report.has_problems() { 1 } else { 0 }
   }
 
+  // It has delivered the whole report too, to the file that was named or else to standard error.
+  claim if succeeds {
+    last read_and_fix returned fixed
+      and if options.report is none {
+        last Stderr.write(printed) returned :done and printed == "{fixed.report.text()}\n".bytes
+      } else {
+        any write(output, contents, _) returned _ {
+          identical(output, options.report) and contents == "{fixed.report.text()}\n".bytes
+        }
+      }
+  }
+
   refuse_same_file(options.map, options.out, "--out would overwrite the original map")
   refuse_same_file(options.map, options.report, "--report would overwrite the original map")
   refuse_same_file(options.out, options.report, outputs_clash)
