@@ -45,3 +45,4 @@
   more. It's listed once for each two edges that cut there. A ring that's faulty by itself is only
   reported against another where their edges cut.
 - With `--report`, the report is saved before the map, and its last line goes to standard error too.
+  Without it, the report is printed after the map is written, so exit code 3 may leave a new map.

@@ -50,7 +50,7 @@ text and the rings that were gathered from them, both of which are only tested.
 - **Only a repaired polygon's `coordinates` and `type` change.** Every other byte is kept, including
   each feature's properties, and the whole of a feature that's reported or needed no repair.
 - **A run that finishes exits with 1 just when a feature was left** for redrawing or as unreadable,
-  and otherwise with 0.
+  and otherwise with 0. Without `--report`, it has printed the whole report on standard error.
 - **No file is written unless the system has said that it isn't the original map.** That doesn't
   cover another program renaming files during the run, or the shell's `>`.
 
@@ -66,5 +66,5 @@ text and the rings that were gathered from them, both of which are only tested.
 - The report's text. Both models check that each place is on the rings named. The second also checks
   each line's fault, that something is wrong at each place, and how the place is rounded.
 - That a ring isn't closed again if its ends are equal but spelled differently.
-- Exit codes 2 and 3, the speed on large maps, that the saved file holds the repaired map, and that
-  a crash leaves no half-saved map.
+- Exit codes 2 and 3, the speed on large maps, that the saved files hold the map and the report, and
+  that a crash leaves no half-saved map.

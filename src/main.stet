@@ -54,6 +54,17 @@ fn write(file: cli.File?, contents: [u8], what: Str) {
   }
 }
 
+// `io.print_error` would ignore a write that failed.
+fn print_report(report: [u8]) {
+  claim if succeeds {
+    last Stderr.write(printed) returned :done and printed == report
+  }
+
+  if Stderr.write(report) is :failed(_) {
+    fail Failure.write_failed("couldn't write the report to standard error")
+  }
+}
+
 fn run(options: Options) -> u8 {
   // No file is written until the system has said that it isn't the original map.
   claim before write(output, _, _) {
@@ -90,17 +101,18 @@ fn run(options: Options) -> u8 {
   refuse_same_file(options.map, options.report, "--report would overwrite the original map")
   refuse_same_file(options.out, options.report, outputs_clash)
   fixed = read_and_fix(options.map.path())
+  report = "{fixed.report.text()}\n"
 
   // The report is saved first, so that a new map is never found beside an old report.
   if options.report is not none {
-    write(options.report, "{fixed.report.text()}\n", "report")
+    write(options.report, report, "report")
 
     // Two names can only be seen to clash once their file exists.
     refuse_same_file(options.out, options.report, outputs_clash)
   }
 
   write(options.out, fixed.map, "map")
-  io.print_error(if options.report is none { fixed.report.text() } else { fixed.report.summary() })
+  if options.report is none { print_report(report) } else { io.print_error(fixed.report.summary()) }
   if fixed.report.has_problems() { 1 } else { 0 }
 }
 
