@@ -11,6 +11,15 @@
   is left as it was. Any repair would be a guess.
 - **Should a park that was delivered as a feature of its own be cut out of the zone around it?** Taken
   as no, since the spec counts only "its feature's other rings". Features are never compared.
+- **Should a zone be reported if its holes leave nothing of it?** Taken as no, since the spec's rule
+  makes them holes. So a district's outline, delivered with the blocks that fill it, is repaired into
+  a zone with no ground, and nothing is said.
+- **Should a point with more than three numbers be reported?** Taken as no, since GeoJSON allows them.
+  So three or more rings that were each written as one flat list of numbers are read as the points of
+  one ring, and may be repaired as that.
+- **Should the command check where the shell sends its output?** Taken as no, so only `--out` and
+  `--report` are checked. `>> MAP` adds to the contractor's file, and `--report F > F` loses the
+  repaired map, both without warning.
 
 ## Rules that must always hold
 1. No point is lost or moved, and each keeps the digits it was written with.

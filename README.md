@@ -28,9 +28,11 @@ Neither option may name the original map.
 | 2 | The command line is wrong, or the file can't be read as GeoJSON. No map was written. |
 | 3 | The map or the report couldn't be written. |
 
-The map is held in memory. One of 5 million points (146 MB) took 6 seconds and 1.3 GB. Thousands of
-rings nested one inside the next, or of long slanted edges side by side, take time that grows with
-the square of their number. [NOTES.md](NOTES.md) has the finer rules, such as for rings that touch.
+The map is held in memory. One of 5 million points (146 MB) took 6 seconds and 1.3 GB. Some shapes,
+when one feature has thousands of them, take time that grows with the square of their number: rings
+that are nested, repeated or all overlapping, edges that meet at one point, long slanted edges side
+by side, and parks that are level with as many of the boundary's edges.
+[NOTES.md](NOTES.md) has the finer rules, such as for rings that touch.
 
 ## What's proved
 The proofs are about runs that don't panic. They start from the values that were found in the JSON
