@@ -1,25 +1,12 @@
 # Notes
 
 ## Open questions about the spec
-- **Do rings that only touch count as crossing?** Taken as no. Rings may share points or stretches of
-  boundary, and a ring may touch itself at a point. Such a feature is repaired, although a strict
-  validator may still object to a shared stretch. A ring that passes through itself or another ring at a
-  point does cross, even if the inside is clear, as a three-bladed propeller's is. Along a shared
-  stretch, two rings cross only if they overlap and each has ground of its own.
-- **What about rings that don't cross, but have no clear inside?** A ring with no area, a ring that
-  doubles back along itself, and two rings around exactly the same area are reported, and the feature
-  is left as it was. Any repair would be a guess.
-- **Should a park that was delivered as a feature of its own be cut out of the zone around it?** Taken
-  as no, since the spec counts only "its feature's other rings". Features are never compared.
 - **Should a zone be reported if its holes leave nothing of it?** Taken as no, since the spec's rule
   makes them holes. So a district's outline, delivered with the blocks that fill it, is repaired into
   a zone with no ground, and nothing is said.
 - **Should a point with more than three numbers be reported?** Taken as no, since GeoJSON allows them.
   So three or more rings that were each written as one flat list of numbers are read as the points of
   one ring, and may be repaired as that.
-- **Should the command check where the shell sends its output?** Taken as no, so only `--out` and
-  `--report` are checked. `>> MAP` adds to the contractor's file, and `--report F > F` loses the
-  repaired map, both without warning.
 
 ## Rules that must always hold
 1. No point is lost or moved, and each keeps the digits it was written with.
@@ -34,6 +21,15 @@
 - The map is UTF-8 JSON of under 1 GiB: a FeatureCollection, a Feature or a bare geometry.
 - Coordinates are points on a flat plane, with no tolerance and no wrapping at the antimeridian.
   Altitudes are kept, and play no part in nesting.
+- Touching isn't crossing. Rings may share points or stretches of boundary, and a ring may touch
+  itself at a point. Along a shared stretch, two rings cross only if they overlap and each has ground
+  of its own.
+- A ring that passes through itself or another ring at a corner does cross, even if the inside is
+  clear, as a three-bladed propeller's is.
+- Rings with no clear inside are reported, and their feature is left as it was: a ring with no area,
+  one that doubles back along itself or is joined to its hole by a bridge, and two around the same area.
+- A ring is nested only among its own feature's rings, so a park that's a feature of its own isn't cut
+  out of the zone around it.
 - A ring is closed if its first and last points have equal numbers, altitude included, however they're
   spelled. Otherwise its first point is repeated at the end. Repeated points are kept.
 - Rings are found under too many or too few brackets. A list with no points is dropped when its
@@ -55,3 +51,4 @@
   reported against another where their edges cut.
 - With `--report`, the report is saved before the map, and its last line goes to standard error too.
   Without it, the report is printed after the map is written, so exit code 3 may leave a new map.
+- Only `--out` and `--report` are checked, and not where the shell sends the command's output.

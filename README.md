@@ -21,6 +21,12 @@ Features and their rings are counted from 1, and lines are those of the original
 `--out` the map goes to standard output, and without `--report` the report goes to standard error.
 Neither option may name the original map.
 
+**Don't point `>` or `>>` at the map or the report.** The command doesn't check where the shell sends
+its output. `> MAP` empties the contractor's file, `>> MAP` adds to it, and `--report F > F` loses
+the repaired map.
+
+The plane is flat, so a zone across the antimeridian must be split there first.
+
 | Exit code | Meaning |
 |-|-|
 | 0 | The map was written, and there's nothing to report. |

@@ -52,6 +52,11 @@ test "a spike, or a second lap, doubles back" {
   expect ring("0,0 4,0 4,4 0,0 4,0 4,4").find_flaw() is some(:doubles_back(_))
 }
 
+test "a ring that's joined to its hole by a bridge doubles back" {
+  expect ring("0,0 9,0 9,9 0,9 0,0 3,3 3,6 6,6 6,3 3,3").find_flaw()
+    == :doubles_back([:corner(point(0, 0)), :corner(point(3, 3))])
+}
+
 test "a point that's level with corners is inside or outside as any other is" {
   crown = ring("0,0 12,0 12,8 9,4 6,8 3,4 0,8")
   for inside in points("1,4 6,4 11,4 6,7") { expect crown.encloses(inside) }
