@@ -1,8 +1,7 @@
 import json
+import ./geometries { collection, multi, polygon }
 
-fn report_on(rings: Str) -> Text {
-  fix(`{"type":"Polygon","coordinates":[` + rings + "]}").report.text()
-}
+fn report_on(rings: Str) -> Text { fix(polygon(rings)).report.text() }
 
 test "each fault is described" {
   (rings, expected) = each(
@@ -20,6 +19,55 @@ test "each fault is described" {
     "  {expected}",
     "1 feature: 0 repaired, 0 needed no repair, 1 reported and left as is",
   ]
+}
+
+// Checks that a map of one feature is left as it was, and returns its faults.
+fn faults_of(document: Str) -> List<Text> {
+  fixed = fix(document)
+  expect fixed.map == document.bytes and fixed.report.has_problems()
+  fixed.report.text().lines().filter_map(line => line.strip_prefix("  "))
+}
+
+fn filled(ring: Int) -> Text { "ring {ring} is filled completely by the rings inside it" }
+
+const district = "[[0,0],[4,0],[4,2],[0,2]]"
+const west_block = "[[0,0],[2,0],[2,2],[0,2]]"
+const east_block = "[[2,0],[4,0],[4,2],[2,2]]"
+
+test "a district that its blocks fill is left for redrawing" {
+  expect faults_of(multi("[{district}],[{west_block}],[{east_block}]")) == [filled(1)]
+}
+
+test "a park that its lawns fill is left for redrawing, across a collection's members" {
+  zone_and_lawn = polygon("[[0,0],[9,0],[9,9],[0,9],[0,0]],[[2,2],[6,2],[6,5],[2,2]]")
+  park_and_lawn = polygon("[[2,2],[2,5],[6,5],[6,2],[2,2]],[[2.0,2],[2,5],[6,5.00]]")
+  expect faults_of(collection([zone_and_lawn, park_and_lawn])) == [filled(3)]
+}
+
+test "a filled ring is reported though it was nested that way, and there's other ground" {
+  nested = "[[0,0],[4,0],[4,2],[0,2],[0,0]],"
+    + "[[0,0],[0,2],[2,2],[2,0],[0,0]],[[2,0],[2,2],[4,2],[4,0],[2,0]]"
+  expect faults_of(multi("[[[7,0],[8,0],[8,1],[7,0]]],[{nested}]")) == [filled(2)]
+}
+
+test "each filled ring has a line, in ring order" {
+  halves = "[[0,0],[2,0],[2,2]],[[0,0],[0,2],[2,2]]"
+  expect faults_of(polygon("{east_block},{west_block},{halves},{district}"))
+    == [filled(2), filled(5)]
+}
+
+test "a filled ring isn't looked for beside another fault" {
+  expect faults_of(polygon("{district},{west_block},{east_block},[[7,7],[8,8]]"))
+    == ["ring 4 encloses no area"]
+}
+
+test "a ring isn't filled if the thinnest sliver remains" {
+  corner = "[2.000000000000000000000000000001,2]"
+  fixed = fix(polygon("{district},{west_block},[[2,0],[4,0],[4,2],{corner}]"))
+  holes = "[[0,0],[0,2],[2,2],[2,0],[0,0]],[[2,0],{corner},[4,2],[4,0],[2,0]]"
+  expect fixed.map == polygon("[[0,0],[4,0],[4,2],[0,2],[0,0]],{holes}").bytes
+  expect fixed.report.text()
+    == "1 feature: 1 repaired, 0 needed no repair, 0 reported and left as is"
 }
 
 // A saw whose edges cross the top of a box this many times.

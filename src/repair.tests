@@ -1,20 +1,9 @@
-import ./writing
+import ./geometries { collection, geometry, multi, polygon }
 
 const zone = "[[0,0],[9,0],[9,9],[0,9],[0,0]]"
 const park = "[[1,1],[8,1],[8,8],[1,8],[1,1]]"
 const park_hole = "[[1,1],[1,8],[8,8],[8,1],[1,1]]"
 const island = "[[3,3],[6,3],[6,6],[3,3]]"
-
-fn geometry(kind: Str, coordinates: Str) -> Text {
-  "\{\"type\":\"{kind}\",\"coordinates\":{coordinates}}"
-}
-
-fn polygon(rings: Str) -> Text { geometry("Polygon", "[{rings}]") }
-fn multi(polygons: Str) -> Text { geometry("MultiPolygon", "[{polygons}]") }
-
-fn collection(parts: [Text]) -> Text {
-  `{"type":"GeometryCollection","geometries":` + writing.array_of(parts) + "}"
-}
 
 fn outcome_of(document: Str) -> Outcome { repair(geojson.read_features(source.parse(document))[0]) }
 
