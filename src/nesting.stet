@@ -43,6 +43,19 @@ pub spec fn is_nested(polygon: Polygon, containers: [List<Size>]) -> Bool {
     }
 }
 
+// Every ring is larger than the rings directly inside it are together. `sizes` has their areas.
+pub spec fn none_is_filled(containers: [List<Size>], sizes: [Int]) -> Bool {
+  sizes.size == containers.size and every outer, size in sizes {
+    range_list(0, sizes.size).sum(ring => taken_from(outer, ring, containers, sizes)) < size
+  }
+}
+
+spec fn taken_from(outer: Int, ring: Int, containers: [List<Size>], sizes: [Int]) -> Int {
+  (some(around_outer), some(around)) = (containers.get(outer), containers.get(ring)) else return 0
+  is_directly_inside = around.any(other => other == outer) and around.size == around_outer.size + 1
+  if is_directly_inside { sizes.get(ring) else 0 } else { 0 }
+}
+
 // Returns each area's polygons.
 pub fn arrange(containers: [List<Size>], ring_counts: [Size]) -> List<List<Polygon>> {
   proved require ring_counts.sum() == containers.size

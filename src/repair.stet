@@ -27,6 +27,13 @@ pub fn repair(feature: Feature) -> Outcome {
   // A feature is only changed if its rings were surveyed, and no fault was found.
   claim if result is :repaired(_) { last survey.survey returned :sound(_) }
 
+  // A feature that's passed as repaired, or as right already, has no ring that's filled completely.
+  claim if not result.is_problem() and feature.read_areas() returns areas {
+    last survey.survey returned :sound(layout)
+      and last places_needed returned places
+      and nesting.none_is_filled(layout.containers, sizes(all_rings(areas), places))
+  }
+
   // A patch covers just the `coordinates` or the `type` of one of the feature's polygons.
   claim if feature.read_areas() returns areas and feature.geometry is some(geometry) {
     every patch in result.patches() {
@@ -127,6 +134,10 @@ fn outlines_of(rings: [[Position]], places: Places) -> List<List<Point>> {
 
 spec fn directions(rings: [[Position]], places: Int) -> [Bool] {
   rings.map(ring => plane.ring_area(scaled(ring, places)) > 0)
+}
+
+spec fn sizes(rings: [[Position]], places: Int) -> [Int] {
+  rings.map(ring => plane.ring_area(scaled(ring, places)).abs())
 }
 
 // Whichever way a ring was drawn, it's written closed, never clockwise if it's a boundary, and

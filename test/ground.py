@@ -116,6 +116,12 @@ def relation(first, second):
     return [["same", "inside"], ["around", "crossing"]][first_only][second_only]
 
 
+def is_covered(ring, others):
+    """Whether every piece of a ring's ground is in one of the others too."""
+    return all(any(winding(other, *point) for other in others)
+               for point in sample_points([ring, *others]) if winding(ring, *point))
+
+
 def cuts(edge_pairs):
     """Returns a point for each pair that passes through each other, away from their ends."""
     found = []

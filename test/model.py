@@ -62,11 +62,21 @@ def pair_fault(a, first, b, second):
     return Fault(words, cuts, [point for point in meetings if is_parting(point)])
 
 
+def filled_rings(rings):
+    faults = []
+    for number, ring in enumerate(rings, 1):
+        relations = [ground.relation(other, ring) for other in rings]
+        if ground.is_covered(ring, [other for other, lies in zip(rings, relations) if lies == "inside"]):
+            faults.append(Fault(f"ring {number} is filled completely by the rings inside it"))
+            seen["filled at depth", relations.count("around")] += 1
+    return faults
+
+
 def find_faults(rings):
     numbered = list(enumerate(rings, 1))
     faults = [ring_fault(*ring) for ring in numbered]
     faults += [pair_fault(*first, *second) for first, second in itertools.combinations(numbered, 2)]
-    return [fault for fault in faults if fault]
+    return [fault for fault in faults if fault] or filled_rings(rings)
 
 
 def repair(rings):
@@ -136,6 +146,30 @@ def pinched_pair():
         if ground.relation(*rings) != "crossing":
             seen["pinched", ground.relation(*rings) == "apart", ground.passes_through(*rings, (1, 1))] += 1
             return rings
+
+
+def pieces(ring, count):
+    """Cuts a convex ring into at most this many, between points of the grid."""
+    points = tuple(dict.fromkeys(with_more_corners(ring)))
+    end = rng.randrange(1, len(points))
+    first, rest = points[:end + 1], points[end:] + points[:1]
+    if count == 1 or ground.is_flat(first) or ground.is_flat(rest):
+        return [ring]
+    return [first[::rng.choice([1, -1])], *pieces(rest, count - 1)]
+
+
+def district():
+    """Returns an outline with its blocks, and some of theirs. One may be missing, or be a stray."""
+    rings = [((1, 1), (5, 1), (5, 4), (1, 4))]
+    undivided = list(rings)
+    for _ in range(3):
+        blocks = pieces(undivided.pop(rng.randrange(len(undivided))), rng.randint(2, 3))
+        undivided += blocks
+        rings += [block for block in blocks if block not in rings]
+    if len(rings) > 1 and rng.random() < 0.5:
+        rings.remove(rng.choice(rings))
+    rings += rng.choice([[], [], [((0, 0), (9, 0), (9, 9), (0, 9))], [random_ring(grid=9)]])
+    return rng.sample(rings, len(rings))
 
 
 # Each keeps the grid's shapes and directions. The last ones are beyond floats, and beyond 64 bits.
@@ -241,7 +275,7 @@ def check_line(line, fault, spell, decimals):
     cuts = Counter(tuple(round(Fraction(n), decimals) for n in on_map(cut, spell)) for cut in fault.cuts)
     corners = Counter(on_map(corner, spell) for corner in fault.corners)
     assert not places - cuts - corners, "nothing is wrong at that place"
-    assert bool(places) == ("area" not in words), "the crew needs a place to go"
+    assert bool(places) == ("area" not in words and "filled" not in words), "the crew needs a place to go"
     if listed.endswith(" and more places"):
         assert sum(places.values()) == 10 < sum((cuts + corners).values())
     else:
@@ -255,6 +289,7 @@ PROPELLER = ((0, 2), (4, 2), (4, 4), (0, 0), (2, 0), (2, 4))
 zones = [[random_ring() for _ in range(rng.randint(1, 4))] for _ in range(2000)]
 zones += [crowd() for _ in range(60)]
 zones += [pinched_pair() for _ in range(300)]
+zones += [district() for _ in range(200)]
 zones += [[PROPELLER], [with_more_corners(PROPELLER)]]
 given, expected, reports = [], [], []
 line_number = 2
@@ -312,6 +347,7 @@ assert len(reports) > 100 and all(seen[kind] > 10 for kind in [
     (2, 0), (1, 1), (2, 1), "a hole in an island", ("crowded", False), ("crowded", True), "layout kept",
     *itertools.product(["Polygon", "MultiPolygon"], [0, 1, 2]),
     ("pinched", True, True), ("pinched", True, False), ("pinched", False, False),
+    *itertools.product(["filled at depth"], [0, 1, 2]),
     ("ring N encloses no area", "elsewhere"),
     ("rings N and N enclose the same area", "elsewhere"),
     ("ring N doubles back on itself", "at a corner"),
