@@ -1,9 +1,6 @@
 # Notes
 
 ## Open questions about the spec
-- **Should a zone be reported if its holes leave nothing of it?** Taken as no, since the spec's rule
-  makes them holes. So a district's outline, delivered with the blocks that fill it, is repaired into
-  a zone with no ground, and nothing is said.
 - **Should a point with more than three numbers be reported?** Taken as no, since GeoJSON allows them.
   So three or more rings that were each written as one flat list of numbers are read as the points of
   one ring, and may be repaired as that.
@@ -11,11 +8,15 @@
 ## Rules that must always hold
 1. No point is lost or moved, and each keeps the digits it was written with.
 2. A zone's properties, and everything else that isn't a polygon, stay exactly as they were.
-3. A ring inside an odd number of its feature's other rings is a hole in the ring directly around it.
-   Every other ring is the boundary of a polygon.
+3. In a feature that isn't reported, a ring inside an odd number of its other rings is a hole in the
+   ring directly around it. Every other ring is the boundary of a polygon.
 4. In a repaired zone every ring is closed, boundaries run counterclockwise and holes run clockwise.
 5. A zone with crossing rings is reported and left as it was, however slight the crossing.
 6. The contractor's file is never overwritten.
+7. Each feature that's reported is copied byte for byte, the others are still repaired, and the run
+   exits with 1.
+8. No feature that's counted as repaired, or as needing no repair, has a ring that the rings inside it
+   fill completely.
 
 ## Other rules
 - The map is UTF-8 JSON of under 1 GiB: a FeatureCollection, a Feature or a bare geometry.
@@ -28,6 +29,9 @@
   clear, as a three-bladed propeller's is.
 - Rings with no clear inside are reported, and their feature is left as it was: a ring with no area,
   one that doubles back along itself or is joined to its hole by a bridge, and two around the same area.
+- A boundary, a hole or an island is filled if the rings directly inside it cover all of its area, and
+  not if any sliver remains. Each gets a line in the report, in ring order, even if the feature has
+  other ground or was already nested that way. It's only looked for in a feature with no other fault.
 - A ring is nested only among its own feature's rings, so a park that's a feature of its own isn't cut
   out of the zone around it.
 - A ring is closed if its first and last points have equal numbers, altitude included, however they're

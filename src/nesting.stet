@@ -1,5 +1,6 @@
 // Decides which rings are boundaries and which are holes. Rings are named by their positions, and
 // `containers[ring]` lists all the rings that it's inside.
+import big
 
 // An island is a boundary too, of a polygon that lies in another's hole.
 type Role = boundary(holes: List<Size>) | hole
@@ -54,6 +55,38 @@ spec fn taken_from(outer: Int, ring: Int, containers: [List<Size>], sizes: [Int]
   (some(around_outer), some(around)) = (containers.get(outer), containers.get(ring)) else return 0
   is_directly_inside = around.any(other => other == outer) and around.size == around_outer.size + 1
   if is_directly_inside { sizes.get(ring) else 0 } else { 0 }
+}
+
+// Returns the rings that are filled completely, in order. No ring may have another fault. Then the
+// rings directly inside one don't overlap, so they cover it just when their areas add up to its
+// own.
+pub fn find_filled(containers: [List<Size>], sizes: [big.Integer]) -> List<Size> {
+  proved require sizes.size == containers.size and every size in sizes { size.value() >= 0 }
+
+  spec exact = sizes.map(size => size.value())
+  claim if result.is_empty() { none_is_filled(containers, exact) }
+
+  var uncovered = copy sizes
+  for ring, around in containers {
+    invariant every outer, size in exact {
+      uncovered[outer].value()
+        <= size - range_list(0, ring).sum(done => taken_from(outer, done, containers, exact))
+    }
+
+    spec before = uncovered
+    for count, outer in around {
+      invariant every other in 0..sizes.size {
+        is_taken = around[..count].has(other) and around.size == containers[other].size + 1
+        uncovered[other].value() <= before[other].value() - if is_taken { exact[ring] } else { 0 }
+      }
+
+      if around.size == containers[outer].size + 1 {
+        uncovered[outer] = uncovered[outer].sub(sizes[ring])
+      }
+    }
+  }
+
+  List<Size>.filled_by(sizes.size, ring => ring).filter(ring => uncovered[ring].sign() <= 0)
 }
 
 // Returns each area's polygons.

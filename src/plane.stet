@@ -75,10 +75,10 @@ pub spec fn ring_area(points: [ExactPoint]) -> Int {
 pub spec fn values(points: [Point]) -> [ExactPoint] { points.map(point => point.value()) }
 
 // Takes the points of an open or a closed ring.
-pub fn runs_counterclockwise(points: [Point]) -> Bool {
+pub fn doubled_ring_area(points: [Point]) -> big.Integer {
   require not points.is_empty()
 
-  claim result == (ring_area(values(points)) > 0)
+  claim result.value() == ring_area(values(points))
 
   // The area is the sum of these. Only what doesn't fit in the first is added to the second.
   var small: i128 = 0, large = big.Integer.from_int(0)
@@ -103,7 +103,7 @@ pub fn runs_counterclockwise(points: [Point]) -> Bool {
     }
   }
 
-  large.add(big.Integer.from_i128(small)).sign() > 0
+  large.add(big.Integer.from_i128(small))
 }
 
 // Whether the point is on the edge, which includes its ends.

@@ -18,7 +18,8 @@ test "a ring has a direction, though its area is too large for 128 bits" {
   far = 4_000_000_000_000_000_000
   lap = [point(-far, -far), point(far, -far), point(far, far), point(-far, far)]
   laps = List.filled_by(40, at => lap[at % 4])
-  expect runs_counterclockwise(laps) and not runs_counterclockwise(laps.reversed())
+  area = numeral.power_of_ten(37).mul_int(128)
+  expect doubled_ring_area(laps) == area and doubled_ring_area(laps.reversed()) == area.neg()
 }
 
 test "an edge has its ends and what's between them" {

@@ -140,7 +140,7 @@ fn is_inside_just_past(toward: Point, center: Point, shape: Ring, spokes: [Spoke
   passed =
     spokes.partition_point(spoke => not plane.is_earlier_around(center, toward, spoke.toward))
   latest = spokes[(passed + spokes.size - 1) % spokes.size]
-  latest.is_outgoing == shape.is_counterclockwise
+  latest.is_outgoing == shape.is_counterclockwise()
 }
 
 fn Ground.plus(self, other: Ground) -> Ground {

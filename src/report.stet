@@ -60,6 +60,7 @@ fn describe(fault: Fault, places: Places) -> Text {
     :doubles_back(at, spots) => "ring {at + 1} doubles back on itself at {list(spots, places)}"
     :crossing(a, b, spots) => "ring {a + 1} crosses ring {b + 1} at {list(spots, places)}"
     :same_area(a, b) => "rings {a + 1} and {b + 1} enclose the same area"
+    :filled(at) => "ring {at + 1} is filled completely by the rings inside it"
   }
 }
 

@@ -1,6 +1,7 @@
 // One ring's shape: which way it runs, what it encloses, and whether it's badly drawn.
 part proofs/ring
 
+import big
 import ./bounds { Bounds, Index }
 import ./plane { Edge, Point, edge_of }
 
@@ -17,8 +18,8 @@ pub type Flaw = crosses_itself(List<Place>) | doubles_back(List<Place>)
 pub type Ring {
   pub readonly corners: List<Point>,
   edge_index: Index,
-  // This means nothing if the ring has a flaw.
-  pub readonly is_counterclockwise: Bool,
+  // This is negative if the ring runs clockwise, and means nothing if it has a flaw.
+  pub readonly doubled_area: big.Integer,
 }
   claim @edge_index.boxes().size == @corners.size
   claim every at, box in @edge_index.boxes() { box.holds(edge_of(@corners, at)) }
@@ -38,7 +39,7 @@ pub spec fn Ring.has_edges_of(self, points: [Point]) -> Bool {
 // Takes the points of an open or a closed ring. Returns none if they're all on one line.
 pub fn Ring.through(take points: List<Point>) -> Ring? {
   claim if result is some(ring) {
-    ring.is_counterclockwise == (plane.ring_area(plane.values(old points)) > 0)
+    ring.doubled_area.value() == plane.ring_area(plane.values(old points))
   }
 
   claim if result is some(ring) { ring.has_edges_of(old points) } by {
@@ -46,7 +47,7 @@ pub fn Ring.through(take points: List<Point>) -> Ring? {
   }
 
   if points.is_empty() { return none }
-  is_counterclockwise = plane.runs_counterclockwise(points)
+  doubled_area = plane.doubled_ring_area(points)
   var corners = points
   corners.dedup()
   if corners.size > 1 and corners.first() == corners.last() { _ = corners.pop() }
@@ -57,8 +58,10 @@ pub fn Ring.through(take points: List<Point>) -> Ring? {
     Bounds.around(corners[at], corners[(at + 1) % corners.size])
   })
 
-  Ring { corners, edge_index: Index(boxes), is_counterclockwise }
+  Ring { corners, edge_index: Index(boxes), doubled_area }
 }
+
+pub fn Ring.is_counterclockwise(self) -> Bool { @doubled_area.sign() > 0 }
 
 pub fn Ring.extent(self) -> Bounds {
   claim every at in 0..@corners.size { result.holds(edge_of(@corners, at)) }

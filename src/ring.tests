@@ -23,8 +23,8 @@ test "a ring that's well drawn has a direction, wherever it starts" {
   rotated = corners[start..] + corners[..start]
   forward = try Ring.through(rotated)
   backward = try Ring.through(rotated.reversed())
-  expect forward.find_flaw() is none and forward.is_counterclockwise
-  expect backward.find_flaw() is none and not backward.is_counterclockwise
+  expect forward.find_flaw() is none and forward.is_counterclockwise()
+  expect backward.find_flaw() is none and not backward.is_counterclockwise()
 }
 
 test "a bow tie crosses itself, between corners or at one" {

@@ -2,6 +2,7 @@
 part proofs/survey
 
 import ./bounds
+import ./nesting
 import ./plane { Point, never_cut }
 import ./relation { Relation }
 import ./ring { Place, Ring }
@@ -13,6 +14,7 @@ pub type Fault =
   | doubles_back(Size, List<Place>)
   | crossing(Size, Size, List<Place>)
   | same_area(Size, Size)
+  | filled(Size)
 
 // Both lists have an item for each ring. `containers` holds all the rings that it's inside.
 pub data Layout { is_counterclockwise: List<Bool>, containers: List<List<Size>> }
@@ -27,6 +29,13 @@ pub fn survey(take outlines: List<List<Point>>) -> Survey {
     every first in old outlines {
       every second in old outlines { never_cut(first, second) }
     }
+  }
+
+  claim if result is :sound(layout) {
+    nesting.none_is_filled(
+      layout.containers,
+      (old outlines).map(points => plane.ring_area(plane.values(points)).abs()),
+    )
   }
 
   claim result is not :faulty([])
@@ -58,9 +67,11 @@ pub fn survey(take outlines: List<List<Point>>) -> Survey {
   }
 
   if not faults.is_empty() { return :faulty(faults) }
+  filled = nesting.find_filled(containers, shapes.map(shape => shape.ring.doubled_area.abs()))
+  if not filled.is_empty() { return :faulty(filled.map(at => Fault.filled(at))) }
   proof no_outlines_cut(old outlines, shapes, extents)
   :sound(Layout {
-    is_counterclockwise: shapes.map(shape => shape.ring.is_counterclockwise),
+    is_counterclockwise: shapes.map(shape => shape.ring.is_counterclockwise()),
     containers,
   })
 }
@@ -70,7 +81,7 @@ spec fn are_traced(shapes: [Shape], outlines: [List<Point>]) -> Bool {
     shape.ring.has_edges_of(outlines[at])
       and not shape.has_flaw
       and never_cut(shape.ring.corners, shape.ring.corners)
-      and shape.ring.is_counterclockwise == (plane.ring_area(plane.values(outlines[at])) > 0)
+      and shape.ring.doubled_area.value() == plane.ring_area(plane.values(outlines[at]))
   }
 }
 

@@ -119,7 +119,7 @@ fn are_on_both(places: [Place], first: [Spot], second: [Spot]) -> Bool {
 
 fn is_located(fault: Fault, drawings: [List<Spot>]) -> Bool {
   match fault {
-    :no_area(_) | :same_area(_, _) => true
+    :no_area(_) | :same_area(_, _) | :filled(_) => true
     :crosses_itself(at, places) | :doubles_back(at, places) =>
       are_on_both(places, drawings[at], drawings[at])
     :crossing(first, second, places) => are_on_both(places, drawings[first], drawings[second])
