@@ -1,5 +1,6 @@
 // These tests run the real main on a simulated machine.
 import server/scenarios { CommandResult, check_all_or_nothing, read_file, run_command, write_file }
+import ./geometries { geometry, polygon }
 
 const zones: [u8] = embed "../examples/zones.geojson"
 
@@ -46,6 +47,49 @@ test "a map with nothing to report exits with 0" with scenarios {
   with_tool(() => {
     write_file("empty", empty)
     expect run_command("empty") == CommandResult { stdout: empty, stderr: summary }
+  })
+}
+
+// Takes each feature's name and geometry, and gives it a line of its own.
+fn map_of(features: [(Str, Text)]) -> Text {
+  lines = features.map(((name, shape)) => {
+    `{"type":"Feature","properties":{"name":"` + name + `"},"geometry":` + shape + "}"
+  })
+
+  `{"type":"FeatureCollection","features":[` + "\n{lines.join(",\n")}\n]}\n"
+}
+
+test "rings that are flat lists are left, and a survey's four numbers are kept" with scenarios {
+  flat = ("Flat", polygon("[0,0,9,0,9,9,0,9,0,0],[1,5,2,5,2,6,1,5],[5,1,6,1,6,2,5,1]"))
+  route = ("Route", geometry("LineString", "[[0,0,1,2,3],[1,1,1,2,3]]"))
+  surveyed = ("Survey", polygon("[[0,0,1.50,2],[9,9,1,3],[9,0,1,4]]"))
+  repaired = ("Survey", polygon("[[0,0,1.50,2],[9,0,1,4],[9,9,1,3],[0,0,1.50,2]]"))
+  stderr = """
+    Feature 1 (name "Flat", line 2) can't be read: one of its points has more than four numbers
+    3 features: 1 repaired, 1 needed no repair, 1 reported and left as is
+
+    """
+  with_tool(() => {
+    write_file("map", map_of([flat, surveyed, route]))
+    expect run_command("map")
+      == CommandResult { exit_code: 1, stdout: map_of([flat, repaired, route]), stderr }
+  })
+}
+
+test "the first unreadable point gives the message" with scenarios {
+  map = map_of([
+    ("Five", polygon("[[0,0],[9,9,0,0,0],[9]]")),
+    ("Text", polygon(`[[0,0],[9,9,0,0,"a"],[9,0]]`)),
+  ])
+  stderr = """
+    Feature 1 (name "Five", line 2) can't be read: one of its points has more than four numbers
+    Feature 2 (name "Text", line 3) can't be read: one of its points isn't a list of two or more numbers
+    2 features: 0 repaired, 0 needed no repair, 2 reported and left as is
+
+    """
+  with_tool(() => {
+    write_file("map", map)
+    expect run_command("map") == CommandResult { exit_code: 1, stdout: map, stderr }
   })
 }
 
