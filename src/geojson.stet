@@ -111,6 +111,22 @@ pub spec fn Area.is_in(self, geometry: Value) -> Bool {
     and members.get("coordinates") == @coordinates
 }
 
+// Whether the value is a list of more than four numbers, or has one in it at any depth.
+spec fn has_long_point(value: Value) -> Bool {
+  decreases value.end - value.from
+
+  items = value.items() else return false
+  (items.size > 4 and every item in items { item.is_number() })
+    or any item in items { has_long_point(item) }
+}
+
+// This covers all of the geometry's polygons, and not just the rings that were gathered from them.
+pub spec fn no_polygon_has_long_point(geometry: Value) -> Bool {
+  every area: Area {
+    if area.is_in(geometry) { not has_long_point(area.coordinates) }
+  }
+}
+
 // Returns the areas that have rings, in the file's order.
 pub fn Feature.read_areas(self) -> List<Area> {
   claim if succeeds {

@@ -34,6 +34,11 @@ pub fn repair(feature: Feature) -> Outcome {
       and nesting.none_is_filled(layout.containers, sizes(all_rings(areas), places))
   }
 
+  // A feature whose polygon has a point of more than four numbers is always left as unreadable.
+  claim if feature.geometry is some(geometry) {
+    geojson.no_polygon_has_long_point(geometry) or result is :unreadable(_)
+  }
+
   // A patch covers just the `coordinates` or the `type` of one of the feature's polygons.
   claim if feature.read_areas() returns areas and feature.geometry is some(geometry) {
     every patch in result.patches() {
