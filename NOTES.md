@@ -1,9 +1,7 @@
 # Notes
 
 ## Open questions about the spec
-- **Should a point with more than three numbers be reported?** Taken as no, since GeoJSON allows them.
-  So three or more rings that were each written as one flat list of numbers are read as the points of
-  one ring, and may be repaired as that.
+None.
 
 ## Rules that must always hold
 1. No point is lost or moved, and each keeps the digits it was written with.
@@ -17,6 +15,7 @@
    exits with 1.
 8. No feature that's counted as repaired, or as needing no repair, has a ring that the rings inside it
    fill completely.
+9. A feature whose polygon has a point of more than four numbers is never rewritten.
 
 ## Other rules
 - The map is UTF-8 JSON of under 1 GiB: a FeatureCollection, a Feature or a bare geometry.
@@ -48,7 +47,10 @@
 - A feature that can't be read is reported and left as it was, and the others are still repaired. That
   includes a coordinate with a digit more than 1,100 places from the decimal point, and a geometry
   nested more than 100 levels deep.
-- If an object repeats a member's name, the last one counts, and both are kept.
+- A polygon's point is two, three or four numbers. The first point that can't be read gives the
+  message. One that holds anything but numbers "isn't a list of two or more numbers", however long it
+  is. The points of Point and line geometries aren't checked.
+ a member's name, the last one counts, and both are kept.
 - The report has a line for each faulty ring or pair of rings, with up to ten places, which may not be
   all of them. A place between corners is rounded to seven decimals, or to the feature's own if it has
   more. It's listed once for each two edges that cut there. A ring that's faulty by itself is only

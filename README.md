@@ -4,8 +4,8 @@
 which, and rebuilds each feature's polygons. A ring inside an odd number of its feature's other rings
 becomes a hole. Boundaries run counterclockwise and holes clockwise, as RFC 7946 asks. Coordinates
 keep their digits, and everything but a repaired polygon's `coordinates` and `type` is copied byte
-for byte. A feature is reported and left as it was if its rings cross, or if one is filled
-completely by the rings inside it.
+for byte. A feature is reported and left as it was if its rings cross, if one is filled completely
+by the rings inside it, or if a polygon's point has more than four numbers.
 
 ## Running it
 

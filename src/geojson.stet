@@ -2,7 +2,7 @@
 import ./numeral { Numeral }
 import ./source { Value }
 
-// `written` is the whole array. `rest` has the altitude and any other numbers after x and y.
+// `written` is the whole array. `rest` has any altitude and measure, which follow x and y.
 pub data Position { written: Str, x: Numeral, y: Numeral, rest: List<Numeral> }
 
 // A Polygon or a MultiPolygon. Its rings are in the file's order, however they were nested.
@@ -20,6 +20,7 @@ pub table Malformed   | message: Str {
   no_geometries       | "its GeometryCollection has no list of geometries"
   no_coordinates      | "its coordinates aren't lists of points"
   bad_position        | "one of its points isn't a list of two or more numbers"
+  long_position       | "one of its points has more than four numbers"
   number_out_of_reach | "a coordinate has a digit more than 1,100 places from the decimal point"
   too_deep            | "its geometry is nested more than 100 levels deep"
 }
@@ -122,9 +123,17 @@ spec fn has_long_point(value: Value) -> Bool {
 
 // This covers all of the geometry's polygons, and not just the rings that were gathered from them.
 pub spec fn no_polygon_has_long_point(geometry: Value) -> Bool {
-  every area: Area {
-    if area.is_in(geometry) { not has_long_point(area.coordinates) }
+  decreases geometry.end - geometry.from
+
+  members = geometry.members() else return true
+  kind = members.get("type")?.as_text()
+  if kind == "GeometryCollection" {
+    parts = members.get("geometries")?.items() else return true
+    return every part in parts { no_polygon_has_long_point(part) }
   }
+
+  coordinates = members.get("coordinates") else return true
+  (kind != "Polygon" and kind != "MultiPolygon") or not has_long_point(coordinates)
 }
 
 // Returns the areas that have rings, in the file's order.
@@ -144,9 +153,12 @@ fn areas_in(geometry: Value) -> List<Area> {
     every area in result { area.is_in(geometry) }
   }
 
+  claim if succeeds { no_polygon_has_long_point(geometry) }
+
   if geometry.is_null() { return [] }
   members = geometry.members() else fail Malformed.unknown_type
   kind = kind_of(members) else fail Malformed.unknown_type
+  prove members.get("type")?.as_text() == kind.name_in_file
   match kind {
     :polygon | :multi_polygon => {
       coordinates = members.get("coordinates") else fail Malformed.no_coordinates
@@ -156,7 +168,14 @@ fn areas_in(geometry: Value) -> List<Area> {
     }
     :geometry_collection => {
       parts = members.get("geometries")?.items() else fail Malformed.no_geometries
-      parts.flat_map(part => areas_in(part))
+      var areas = List<Area>()
+      for at, part in parts {
+        invariant every done in parts[..at] { no_polygon_has_long_point(done) }
+
+        areas.append(areas_in(part))
+      }
+
+      areas
     }
     :point | :multi_point | :line_string | :multi_line_string => []
     :feature | :feature_collection => fail Malformed.unknown_type
@@ -168,12 +187,18 @@ fn areas_in(geometry: Value) -> List<Area> {
 fn rings_in(list: Value) -> List<List<Position>> {
   max_depth 100
 
+  claim if succeeds { list.is_array() and not has_long_point(list) }
+
   items = list.items() else fail Malformed.no_coordinates
   if items.any(item => looks_like_position(item)) {
     return [items.map(item => read_position(item))]
   }
 
-  items.flat_map(item => rings_in(item))
+  rings = items.flat_map(item => rings_in(item))
+  prove every item in items { item.is_array() }
+  prove every item in items { not has_long_point(item) }
+  prove if items.size > 0 { not items[0].is_number() }
+  rings
 }
 
 fn looks_like_position(value: Value) -> Bool {
@@ -184,13 +209,15 @@ fn read_position(value: Value) -> Position {
   claim if succeeds {
     result.written == value.written()
       and value.items() is some(items)
-      and items.size >= 2
+      and 2 <= items.size <= 4
+      and (every item in items { item.is_number() })
       and result.x.is_written(items[0].written())
       and result.y.is_written(items[1].written())
   }
 
   items = value.items() else fail Malformed.bad_position
   if items.size < 2 or not items.all(item => item.is_number()) { fail Malformed.bad_position }
+  if items.size > 4 { fail Malformed.long_position }
   Position {
     written: value.written(),
     x: read_number(items[0]),

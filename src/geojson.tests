@@ -35,6 +35,17 @@ test "each kind of damage is named" {
   expect rings_of(polygon("[".repeat(500) + "]".repeat(500))) fails :too_deep
 }
 
+test "a polygon's point is read just when it has two, three or four numbers" {
+  count = each(1..=10)
+  point = "[{List.filled_by(count, at => "{at}").join(",")}]"
+  geometry = polygon("[[[0,0],{point}]]")
+  match count {
+    1 => expect rings_of(geometry) fails :bad_position
+    2..=4 => expect rings_of(geometry) == ["[0,0]{point}"]
+    else => expect rings_of(geometry) fails :long_position
+  }
+}
+
 test "a feature has an id and a name, if the file gives them" {
   document = `{"features":[{"id":7,"properties":{"NAME":"Elm"}},null],"type":"FeatureCollection"}`
   features = read_features(source.parse(document))

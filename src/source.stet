@@ -82,6 +82,7 @@ pub fn Value.items(self) -> List<Value>? {
 
 // Returns an object's members. Of two with one name the last counts, as it does in most readers.
 pub fn Value.members(self) -> Map<Text, Value>? {
+  claim if @is_null() { result is none }
   claim if result is some(members) {
     every name, value in members {
       @encloses(value)
