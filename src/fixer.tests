@@ -82,6 +82,11 @@ test "ten places are listed for two rings, and the report says if there are more
   expect report_on(saw_over_box(12)).lines()[1].ends_with("] and more places")
 }
 
+test "a place is listed once, however many edges cross there" {
+  expect faults_of(polygon("[[-2,0],[2,0],[1,2],[-1,-2],[1,-2],[-1,2]]"))
+    == ["ring 1 crosses itself at [0, 0]"]
+}
+
 test "a name can't send commands to the terminal" {
   document = "\n\{\"type\":\"Feature\",\"id\":4,\"properties\":\{\"name\":\"a\\n\u{9b}b\"}}"
   expect fix(document).report.text().lines()[0]
