@@ -177,6 +177,7 @@ SPELLINGS = [
     lambda x, y: f"[{x},{y}]",
     lambda x, y: f"[{x - 3}e-1,{y - 3}.0E+2,12.50]",
     lambda x, y: f"[-122.419{9 - x}0,37.774{y}00]",
+    lambda x, y: f"[{x}e-7,{y - 3}e-7]",
     lambda x, y: f"[0.1000000000000000000000000{x},51.5000000000000000{y}]",
     lambda x, y: f"[{x}e18,{x + y}]",
 ]
@@ -271,16 +272,22 @@ def decimals_for_cuts(rings, spell):
 def check_line(line, fault, spell, decimals):
     words, _, listed = line.partition(" at ")
     assert words == fault.words
-    places = Counter((Fraction(x), Fraction(y)) for x, y in re.findall(r"\[(\S+), (\S+)\]", listed))
-    cuts = Counter(tuple(round(Fraction(n), decimals) for n in on_map(cut, spell)) for cut in fault.cuts)
-    corners = Counter(on_map(corner, spell) for corner in fault.corners)
-    assert not places - cuts - corners, "nothing is wrong at that place"
+    printed = [(Fraction(x), Fraction(y)) for x, y in re.findall(r"\[(\S+), (\S+)\]", listed)]
+    places = set(printed)
+    cuts = [tuple(round(Fraction(n), decimals) for n in on_map(cut, spell)) for cut in fault.cuts]
+    corners = {on_map(corner, spell) for corner in fault.corners}
+    assert len(places) == len(printed), "a place is listed twice"
+    assert places <= {*cuts, *corners}, "nothing is wrong at that place"
     assert bool(places) == ("area" not in words and "filled" not in words), "the crew needs a place to go"
     if listed.endswith(" and more places"):
-        assert sum(places.values()) == 10 < sum((cuts + corners).values())
+        # Those that are listed stand for ten that were found. The search stops at its eleventh cut.
+        assert len(places) <= 10 <= sum(place in places for place in [*cuts, *corners])
+        assert len(cuts) > 10 or {*cuts, *corners} - places, "there are no more places"
     else:
-        assert sum(places.values()) <= 10 and not cuts - places, "a cut is left out"
-    seen[re.sub(r"\d+", "N", words), "at a corner" if places - cuts else "elsewhere"] += 1
+        assert len(places) <= 10 and places >= set(cuts), "a cut is left out"
+    seen["cuts at one place"] += len(set(fault.cuts)) < len(cuts)
+    seen["cuts that round to one place"] += len(set(cuts)) < len(set(fault.cuts))
+    seen[re.sub(r"\d+", "N", words), "at a corner" if places - set(cuts) else "elsewhere"] += 1
 
 
 # This crosses itself, though it winds just once around all that it encloses. Few random rings do.
@@ -347,6 +354,7 @@ assert len(reports) > 100 and all(seen[kind] > 10 for kind in [
     (2, 0), (1, 1), (2, 1), "a hole in an island", ("crowded", False), ("crowded", True), "layout kept",
     *itertools.product(["Polygon", "MultiPolygon"], [0, 1, 2]),
     ("pinched", True, True), ("pinched", True, False), ("pinched", False, False),
+    "cuts at one place", "cuts that round to one place",
     *itertools.product(["filled at depth"], [0, 1, 2]),
     ("ring N encloses no area", "elsewhere"),
     ("rings N and N enclose the same area", "elsewhere"),
