@@ -53,8 +53,10 @@ None.
  a member's name, the last one counts, and both are kept.
 - The report has a line for each faulty ring or pair of rings, with up to ten places, which may not be
   all of them. A place between corners is rounded to seven decimals, or to the feature's own if it has
-  more. It's listed once for each two edges that cut there. A ring that's faulty by itself is only
-  reported against another where their edges cut.
+  more. A ring that's faulty by itself is only reported against another where their edges cut.
+- A line lists the first ten places found, and those that print alike appear once, where the first
+  stood. It ends with "and more places" if it leaves one out, or if the search stopped, as it does at
+  the eleventh pair of edges that cut.
 - With `--report`, the report is saved before the map, and its last line goes to standard error too.
   Without it, the report is printed after the map is written, so exit code 3 may leave a new map.
 - Only `--out` and `--report` are checked, and not where the shell sends the command's output.

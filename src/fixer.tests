@@ -87,6 +87,29 @@ test "a place is listed once, however many edges cross there" {
     == ["ring 1 crosses itself at [0, 0]"]
 }
 
+test "a repeated place stays where it first stood" {
+  expect faults_of(polygon("[[3,2],[2,3],[3,3],[1,3],[1,2],[2,4]]"))
+    == ["ring 1 crosses itself at [2.5, 3], [1.5, 3]"]
+}
+
+test "a search that stopped says so, even if all that it found is one place" {
+  blades = List.filled_by(6, at => {
+    sign = if at % 2 == 0 { 1 } else { -1 }
+    "[{-sign * at},{-sign}],[{sign * at},{sign}]"
+  })
+
+  expect faults_of(polygon("[{blades.join(",")}]"))
+    == ["ring 1 crosses itself at [0, 0] and more places"]
+}
+
+// Ten pairs of edges cut, and then a corner is found at the first of those places.
+test "a search that finished doesn't count a repeat as more places" {
+  expect faults_of(polygon("[[4,3],[2,3],[3,1],[3,4],[2,1],[3,3],[0,1]]")) == [
+    "ring 1 crosses itself at [3, 3], [2.6666667, 3], [2.4, 2.2], [2.5, 2], [2.25, 2.5], [3, 2.5], "
+      + "[2.5714286, 2.7142857], [2.6666667, 2.3333333]",
+  ]
+}
+
 test "a name can't send commands to the terminal" {
   document = "\n\{\"type\":\"Feature\",\"id\":4,\"properties\":\{\"name\":\"a\\n\u{9b}b\"}}"
   expect fix(document).report.text().lines()[0]

@@ -64,9 +64,14 @@ fn describe(fault: Fault, places: Places) -> Text {
   }
 }
 
+// Places are compared as they're printed, since different ones may be rounded alike.
 fn list(spots: [Place], places: Places) -> Text {
-  listed = spots.first_items(enough_places).map(spot => locate(spot, places)).join(", ")
-  if spots.size > enough_places { "{listed} and more places" } else { listed }
+  var listed = List<Text>()
+  count = min(spots.size, enough_places)
+  for spot in spots[..count] { listed.push_unique(locate(spot, places)) }
+  has_more =
+    ring.stopped_early(spots) or spots[count..].any(spot => not listed.has(locate(spot, places)))
+  listed.join(", ") + if has_more { " and more places" } else { "" }
 }
 
 fn locate(spot: Place, places: Places) -> Text {

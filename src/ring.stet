@@ -12,6 +12,11 @@ pub const enough_places = 10
 // Somewhere that a boundary needs redrawing.
 pub type Place = corner(Point) | cut(Edge, Edge)
 
+// Whether the search that found these places stopped before it had looked everywhere.
+pub fn stopped_early(found: [Place]) -> Bool {
+  found.count(place => place is :cut(_, _)) > enough_places
+}
+
 pub type Flaw = crosses_itself(List<Place>) | doubles_back(List<Place>)
 
 // Each corner is joined to the next, and the last to the first. No edge has zero length.
