@@ -110,6 +110,15 @@ test "a search that finished doesn't count a repeat as more places" {
   ]
 }
 
+test "a thousand features are counted without a comma" {
+  features = List.filled(1000, `{"type":"Feature","geometry":null}`).join(",\n")
+  document = `{"type":"FeatureCollection","features":[` + features + "]}"
+  fixed = fix(document)
+  expect fixed.map == document.bytes
+  expect fixed.report.text()
+    == "1000 features: 0 repaired, 1000 needed no repair, 0 reported and left as is"
+}
+
 test "a name can't send commands to the terminal" {
   document = "\n\{\"type\":\"Feature\",\"id\":4,\"properties\":\{\"name\":\"a\\n\u{9b}b\"}}"
   expect fix(document).report.text().lines()[0]
