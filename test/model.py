@@ -346,7 +346,7 @@ for entry, (number, line_number, faults, spell, decimals) in zip(entries, report
         raise
 
 changed = sum(before != after for before, after in zip(given, expected))
-assert summary == (f"{len(given):,} features: {changed} repaired, {len(given) - changed - len(reports)} "
+assert summary == (f"{len(given)} features: {changed} repaired, {len(given) - changed - len(reports)} "
                    f"needed no repair, {len(reports)} reported and left as is")
 
 # The maps have to include separate zones, holes, both at once, and each kind of area and fault.
