@@ -57,6 +57,7 @@ None.
 - A line lists the first ten places found, and those that print alike appear once, where the first
   stood. It ends with "and more places" if it leaves one out, or if the search stopped, as it does at
   the eleventh pair of edges that cut.
+- The summary's four counts are in plain digits, with no commas.
 - With `--report`, the report is saved before the map, and its last line goes to standard error too.
   Without it, the report is printed after the map is written, so exit code 3 may leave a new map.
 - Only `--out` and `--report` are checked, and not where the shell sends the command's output.

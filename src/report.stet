@@ -36,7 +36,7 @@ pub fn Report.add(edit self, feature: Feature, line: Int, outcome: Outcome) {
 pub fn Report.has_problems(self) -> Bool { @left > 0 }
 
 pub fn Report.summary(self) -> Text {
-  features = @total().with_noun("feature", "features")
+  features = if @total() == 1 { "1 feature" } else { "{@total()} features" }
   "{features}: {@repaired} repaired, {@unchanged} needed no repair, {@left} reported and left as is"
 }
 
