@@ -45,6 +45,12 @@ assert run("a long boundary with many parks", [parks + [zone]])[0] \
 blocks = [square(at, 0, 1) for at in range(50_000)]
 assert run("many features", [[block] for block in blocks])[0] == [[[closed(b)]] for b in blocks]
 
+district = square(0, 0, 150)
+blocks = [square(x, y, 1) for x in range(150) for y in range(150)]
+maps, report = run("a district that many blocks fill", [blocks + [district]], exit_code=1)
+assert maps == [[blocks + [district]]]
+assert report.splitlines()[1:-1] == ["  ring 22501 is filled completely by the rings inside it"]
+
 zone = circle(1, 100_000, places=25)
 half = zone[:50_000]
 assert run("a long shared boundary, in many digits", [[half, zone]])[0] \
