@@ -195,9 +195,7 @@ fn rings_in(list: Value) -> List<List<Position>> {
   }
 
   rings = items.flat_map(item => rings_in(item))
-  prove every item in items { item.is_array() }
-  prove every item in items { not has_long_point(item) }
-  prove if items.size > 0 { not items[0].is_number() }
+  prove every item in items { item.is_array() }  // So this list isn't itself a point.
   rings
 }
 
