@@ -50,6 +50,11 @@ text and the rings that were gathered from them, both of which are only tested.
 - **A zone is left for redrawing if any of its edges passes through another,** however slightly, in
   one ring or in two. All of the rings that were gathered are searched. Finding rings that cross
   only at a corner, or along a shared stretch, is only tested, and so is not reporting a good zone.
+- **A zone that isn't reported has no ring that's filled completely.** Each ring's exact area is more
+  than the total of the rings that were found directly inside it. Finding those is only tested, and
+  so is not reporting a ring that keeps a sliver.
+- **A feature is left as unreadable if its polygon has a point of more than four numbers,** under any
+  brackets and in any member of a collection. That two to four are accepted is only tested.
 - **Each ring of a repaired zone is written exactly once.** It keeps every point's text but for white
   space, in order or in reverse order, and gains at most a copy of its first point.
 - **A ring is a hole just when it's inside an odd number of others,** and it's written under the
@@ -73,7 +78,8 @@ text and the rings that were gathered from them, both of which are only tested.
   (src/survey.tests and test/model.py). The second compares the whole output byte for byte, on
   Polygons, MultiPolygons and GeometryCollections with odd brackets, spacing and member order.
 - The report's text. Both models check that each place is on the rings named. The second also checks
-  each line's fault, that something is wrong at each place, and how the place is rounded.
+  each line's fault, that something is wrong at each place, how the place is rounded, and that none
+  is listed twice.
 - That a ring isn't closed again if its ends are equal but spelled differently.
 - Exit codes 2 and 3, the speed on large maps, that the saved files hold the map and the report, and
   that a crash leaves no half-saved map.
