@@ -50,7 +50,7 @@ None.
 - A polygon's point is two, three or four numbers. The first point that can't be read gives the
   message. One that holds anything but numbers "isn't a list of two or more numbers", however long it
   is. The points of Point and line geometries aren't checked.
- a member's name, the last one counts, and both are kept.
+- If an object repeats a member's name, the last one counts, and both are kept.
 - The report has a line for each faulty ring or pair of rings, with up to ten places, which may not be
   all of them. A place between corners is rounded to seven decimals, or to the feature's own if it has
   more. A ring that's faulty by itself is only reported against another where their edges cut.
