@@ -16,6 +16,8 @@ None.
 8. No feature that's counted as repaired, or as needing no repair, has a ring that the rings inside it
    fill completely.
 9. A feature whose polygon has a point of more than four numbers is never rewritten.
+10. With `--overlaps`, two zones are listed, once, just when they share ground, however little.
+11. The map that's written is the same, byte for byte, with or without `--overlaps`.
 
 ## Other rules
 - The map is UTF-8 JSON of under 1 GiB: a FeatureCollection, a Feature or a bare geometry.
@@ -61,3 +63,15 @@ None.
 - With `--report`, the report is saved before the map, and its last line goes to standard error too.
   Without it, the report is printed after the map is written, so exit code 3 may leave a new map.
 - Only `--out` and `--report` are checked, and not where the shell sends the command's output.
+- For `--overlaps`, a zone is a feature that has a ring, and was repaired or needed no repair. All the
+  polygons of a GeometryCollection are one zone. Its ground leaves out holes, and includes islands.
+- Zones overlap if the ground that they share has any area. Shared points and stretches don't count.
+- Pairs come after the other entries and before the summary, in order of the lower feature number
+  and then of the other. Overlapping zones are still repaired, and counted as usual.
+- A share is `all` only if it's exactly the whole. It's `under 0.1%` or `over 99.9%` if the exact share
+  is so, and otherwise has one decimal, with halves rounded up. Exactly 0.1% and 99.9% are plain.
+- An overlap's place is the point of the shared ground, edge included, with the least x and then the
+  least y. It's chosen exactly, and then rounded to seven decimals, or to the most that either zone has.
+- In rounding any place, halves go to the even digit. A feature's decimals are those that its rings' x
+  and y need, so trailing zeros and altitudes don't count.
+- With `--overlaps`, the summary always ends with the counts of zones and overlaps, in plain digits too.
