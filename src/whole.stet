@@ -51,6 +51,39 @@ pub fn Whole.is_below(self, other: Whole) -> Bool {
   }
 }
 
+pub fn Whole.plus(self, other: Whole) -> Whole {
+  claim result.value() == @value() + other.value()
+
+  if self is :small(a) and other is :small(b) and Small.of(a + b) is some(sum) {
+    return :small(sum)
+  }
+
+  Whole.from_big(@to_big().add(other.to_big()))
+}
+
+pub fn Whole.minus(self, other: Whole) -> Whole {
+  claim result.value() == @value() - other.value()
+
+  if self is :small(a) and other is :small(b) and Small.of(a - b) is some(difference) {
+    return :small(difference)
+  }
+
+  Whole.from_big(@to_big().sub(other.to_big()))
+}
+
+pub fn Whole.times(self, other: Whole) -> Whole {
+  claim result.value() == @value() * other.value()
+
+  if self is :small(a)
+      and other is :small(b)
+      and a.checked_mul(b) is some(product)
+      and Small.of(product) is some(small) {
+    return :small(small)
+  }
+
+  Whole.from_big(@to_big().mul(other.to_big()))
+}
+
 pub fn lesser(a: Whole, b: Whole) -> Whole {
   if b.is_below(a) { b } else { a }
 }
