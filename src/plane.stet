@@ -22,6 +22,10 @@ pub fn Point.is_before(self, other: Point) -> Bool {
   if @y == other.y { @x.is_below(other.x) } else { @y.is_below(other.y) }
 }
 
+pub fn Point.minus(self, other: Point) -> Point {
+  Point { x: @x.minus(other.x), y: @y.minus(other.y) }
+}
+
 // Twice the area of a triangle, which is positive if its corners run counterclockwise.
 spec fn signed_area(a: Point, b: Point, c: Point) -> Int {
   (b.x.value() - a.x.value()) * (c.y.value() - a.y.value())
