@@ -109,6 +109,12 @@ pub fn Index.new(take boxes: List<Bounds>) -> Index {
   Index { levels }
 }
 
+pub fn Index.box(self, at: Size) -> Bounds {
+  claim at < @boxes().size and result == @boxes()[at]
+
+  @levels[0][at]
+}
+
 // The box around all of the others.
 pub fn Index.extent(self) -> Bounds {
   claim every at, box in @boxes() { result.covers(box) } by {

@@ -143,6 +143,15 @@ pub fn power_of_ten(exponent: Size) -> big.Integer {
   big.Integer.from_int(10).pow(exponent)
 }
 
+// What a number that's scaled by 10^`places` is multiplied by, to give it more places.
+pub fn scale_factor(places: Places, more_places: Places) -> Whole {
+  require places <= more_places
+
+  claim result.value() == Int(10).power(more_places - places)
+
+  Numeral { digits: :small(1), exponent: -places }.scaled(more_places)
+}
+
 // Writes `scaled` ÷ 10^`places` as a decimal, with no needless zeros.
 pub fn format(scaled: big.Integer, places: Size) -> Text {
   digits = scaled.abs().decimal().pad_start(places + 1, '0')

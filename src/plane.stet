@@ -26,6 +26,10 @@ pub fn Point.minus(self, other: Point) -> Point {
   Point { x: @x.minus(other.x), y: @y.minus(other.y) }
 }
 
+pub fn Point.times(self, factor: Whole) -> Point {
+  Point { x: @x.times(factor), y: @y.times(factor) }
+}
+
 // Twice the area of a triangle, which is positive if its corners run counterclockwise.
 spec fn signed_area(a: Point, b: Point, c: Point) -> Int {
   (b.x.value() - a.x.value()) * (c.y.value() - a.y.value())

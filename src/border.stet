@@ -1,0 +1,170 @@
+// Finds the ground that's inside two rings of different zones.
+//
+// One ring is taken to be nudged east by less than any distance, and north by far less than that.
+// Then the two never touch or run together, and only cross cleanly. The nudge changes no area, and
+// the corners that it adds along a shared stretch cancel out.
+import ./bounds { Bounds, Index }
+import ./fraction { Fraction }
+import ./numeral { Places }
+import ./plane { Edge, Point }
+import ./region { Corner, Spot }
+import ./whole { Whole }
+
+// A ring that runs counterclockwise. Its corners are scaled by 10^`places`, which differs from zone
+// to zone. The boxes of its edges are rounded down to `box_places`, which all borders share.
+pub type Border { corners: List<Point>, places: Places, edge_index: Index, box_places: Places }
+
+// Which way a ring is nudged, as seen from the other.
+type Nudge = northeast | southwest
+
+// A border at the scale of a pair. Its corners are only scaled as they're needed, so that a long
+// border doesn't slow down each pair that it's in.
+data Scaled { border: read Border, factor: Whole }
+
+// Takes the points of an open or a closed ring, which has no flaw and runs counterclockwise.
+pub fn Border.new(take points: List<Point>, places: Places, box_places: Places) -> Border {
+  var corners = points
+  corners.dedup()
+  if corners.first() == corners.last() { _ = corners.pop() }
+  rounded = rounded_down(corners, places, box_places)
+  boxes = List.filled_by(rounded.size, at => {
+    Bounds.around(rounded[at], rounded[(at + 1) % rounded.size])
+  })
+
+  Border { corners, places, edge_index: Index(boxes), box_places }
+}
+
+// Rounding never puts two numbers in the opposite order, so boxes that meet still do afterward.
+fn rounded_down(points: [Point], places: Places, new_places: Places) -> List<Point> {
+  if places <= new_places {
+    factor = numeral.scale_factor(places, new_places)
+    return points.map(point => point.times(factor))
+  }
+
+  divisor = numeral.scale_factor(new_places, places)
+  points.map(point => Point {
+    x: Fraction(point.x, divisor).rounded(:floor),
+    y: Fraction(point.y, divisor).rounded(:floor),
+  })
+}
+
+pub fn Border.extent(self) -> Bounds { @edge_index.extent() }
+
+// Returns the corners of the ground that's inside both rings, at the finer of their two scales.
+pub fn shared_corners(first: Border, second: Border) -> List<Corner> {
+  require first.box_places == second.box_places
+
+  // Walking the shorter ring keeps a city's outline quick.
+  if second.corners.size < first.corners.size { return shared_corners(second, first) }
+  places = max(first.places, second.places)
+  still = Scaled { border: first, factor: numeral.scale_factor(first.places, places) }
+  nudged = Scaled { border: second, factor: numeral.scale_factor(second.places, places) }
+  var corners = List<Corner>()
+  var first_crossings = Map<Size, Int>()
+  var second_crossings = Map<Size, Int>()
+  for at in first.edge_index.search(second.extent()) {
+    for other_at in second.edge_index.search(first.edge_index.box(at)) {
+      corners.push(crossing(still.edge(at), nudged.edge(other_at)) else continue)
+      first_crossings.increment(at)
+      second_crossings.increment(other_at)
+    }
+  }
+
+  corners.append(still.corners_inside(nudged, :southwest, first_crossings))
+  corners.append(nudged.corners_inside(still, :northeast, second_crossings))
+  corners
+}
+
+fn Scaled.edge(self, at: Size) -> Edge {
+  corners = @border.corners
+  Edge { from: corners[at].times(@factor), to: corners[(at + 1) % corners.size].times(@factor) }
+}
+
+// `crossings` says how often each edge crosses the other ring, if it does.
+fn Scaled.corners_inside(
+  self,
+  other: Scaled,
+  nudge: Nudge,
+  crossings: Map<Size, Int>,
+) -> List<Corner> {
+  count = @border.corners.size
+  var inside = List<Corner>(), is_inside = @starts_inside(other, nudge)
+  for at in @border.edge_index.search(other.border.extent()) {
+    if is_inside {
+      outgoing = @edge(at)
+      inside.push(Corner {
+        at: Spot(outgoing.from),
+        incoming: @edge((at + count - 1) % count),
+        outgoing,
+      })
+    }
+
+    if crossings.get(at) is some(times) and times % 2 == 1 { is_inside = not is_inside }
+  }
+
+  inside
+}
+
+// Whether the first corner is inside the other ring, by counting the edges due east of it.
+fn Scaled.starts_inside(self, other: Scaled, nudge: Nudge) -> Bool {
+  start = @edge(0).from
+  rounded = rounded_down(@border.corners[..1], @border.places, @border.box_places)[0]
+  extent = other.border.extent()
+  if not extent.meets(Bounds.around(rounded, rounded)) { return false }
+  ray = Bounds.around(rounded, Point { x: extent.east, y: rounded.y })
+  passed = other.border.edge_index.search(ray).count(at => {
+    edge = other.edge(at)
+    match (is_south(start, nudge, edge.from), is_south(start, nudge, edge.to)) {
+      (false, true) => is_left(start, nudge, edge)
+      (true, false) => not is_left(start, nudge, edge)
+      else => false
+    }
+  })
+
+  passed % 2 == 1
+}
+
+fn is_south(point: Point, nudge: Nudge, other: Point) -> Bool {
+  if point.y == other.y { nudge == :southwest } else { point.y.is_below(other.y) }
+}
+
+// Whether a point is left of an edge's line, once it's nudged. It's never on the line then.
+fn is_left(point: Point, nudge: Nudge, edge: Edge) -> Bool {
+  side = plane.side(edge.from, edge.to, point)
+  if side != :in_line { return side == :left }
+  has_northeast_on_left = if edge.from.y == edge.to.y {
+    edge.from.x.is_below(edge.to.x)
+  } else {
+    edge.to.y.is_below(edge.from.y)
+  }
+
+  has_northeast_on_left == (nudge == :northeast)
+}
+
+// Where two edges cross, the shared ground's boundary turns onto the one that's going inside.
+fn crossing(still: Edge, nudged: Edge) -> Corner? {
+  goes_inside = is_left(still.to, :southwest, nudged)
+  if is_left(still.from, :southwest, nudged) == goes_inside { return none }
+  if is_left(nudged.from, :northeast, still) == is_left(nudged.to, :northeast, still) {
+    return none
+  }
+
+  (incoming, outgoing) = if goes_inside { (nudged, still) } else { (still, nudged) }
+  Corner { at: meeting_spot(incoming, outgoing), incoming, outgoing }
+}
+
+// Where the lines of two edges meet. The second has to point to the left of the first.
+fn meeting_spot(edge: Edge, other: Edge) -> Spot {
+  step = edge.to.minus(edge.from)
+  other_step = other.to.minus(other.from)
+
+  // The spot is `along` ÷ `whole_way` of the way along the first edge.
+  whole_way = cross_product(step, other_step)
+  along = cross_product(other.from.minus(edge.from), other_step)
+  Spot {
+    x: Fraction(edge.from.x.times(whole_way).plus(step.x.times(along)), whole_way),
+    y: Fraction(edge.from.y.times(whole_way).plus(step.y.times(along)), whole_way),
+  }
+}
+
+fn cross_product(a: Point, b: Point) -> Whole { a.x.times(b.y).minus(a.y.times(b.x)) }
