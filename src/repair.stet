@@ -4,6 +4,7 @@ part proofs/repair
 import ./geojson { Area, Feature, Malformed, Position }
 import ./nesting { Polygon }
 import ./numeral { Places }
+import ./overlaps { Zone, ZoneRing }
 import ./plane { ExactPoint, Point }
 import ./source { Patch }
 import ./survey { Fault, Layout }
@@ -79,6 +80,23 @@ pub fn repair(feature: Feature) -> Outcome {
       rebuild(areas, rings, nesting.arrange(layout.containers, ring_counts(areas)), layout)
     }
   }
+}
+
+// Returns none if the feature has no ring, or is left as it was for a problem. This reads it
+// afresh, so that a repair is the same whether or not zones are wanted.
+pub fn read_zone(feature: Feature, position: Size) -> Zone? {
+  areas = feature.read_areas() catch _ { return none }
+  rings = rings_of(areas)
+  if rings.is_empty() { return none }
+  places = places_needed(rings)
+  outlines = outlines_of(rings, places)
+  :sound(layout) = survey.survey(outlines) else return none
+  var zone = Zone { feature: position, rings: [], places }
+  for at, points in take outlines {
+    zone.rings.push(ZoneRing { points, is_hole: layout.containers[at].size % 2 == 1 })
+  }
+
+  zone
 }
 
 fn ring_counts(areas: [Area]) -> List<Size> { areas.map(area => area.rings.size) }

@@ -59,3 +59,17 @@ test "a crossing that floats would miss is found" {
 
 expect outcome_of(polygon("[[0,0],[1]]")) is :unreadable(:bad_position)
 expect outcome_of(geometry("Point", "[1,2]")) is :unchanged
+
+fn zone_of(document: Str) -> Zone? {
+  read_zone(geojson.read_features(source.parse(document))[0], 0)
+}
+
+test "a zone has all of a collection's rings, nested as they're repaired" {
+  found = zone_of(collection([polygon(park), polygon("{island},{zone}")])) else panic("it's a zone")
+  expect found.rings.map(ring => ring.is_hole) == [true, false, false]
+}
+
+test "a feature with no ring, or with a problem, isn't a zone" {
+  rings = each("", "[]", "{zone},[[0,0],[1]]", "{zone},{zone}")
+  expect zone_of(polygon(rings)) is none
+}

@@ -1,0 +1,118 @@
+// Finds the zones that share ground.
+//
+// A zone's ground is the sum of what's inside its boundaries, less what's inside its holes. So what
+// two zones share can be added up from what each two of their rings share.
+import parallel
+import ./border { Border }
+import ./bounds
+import ./numeral { Places }
+import ./plane { Point }
+import ./region { Corner, Spot }
+import ./share { Share }
+import ./whole { Whole }
+
+// In degrees this is a tenth of a millimeter, and any map in meters still has small numbers.
+const least_places_for_boxes = 9
+
+// The rings of a feature that has no fault, scaled by 10^`places`. `feature` is its position.
+pub data Zone { feature: Size, rings: List<ZoneRing>, places: Places }
+
+// The ring may be open, and may run either way.
+pub data ZoneRing { points: List<Point>, is_hole: Bool }
+
+// `first` and `second` are the features' positions. `westmost` is scaled by 10^`places`.
+pub data Overlap {
+  first: Size,
+  second: Size,
+  first_share: Share,
+  second_share: Share,
+  westmost: Spot,
+  places: Places,
+}
+
+// A ring that's ready to be compared. `zone` is its zone's position.
+data Piece { zone: Size, border: Border, is_hole: Bool }
+
+// Returns the overlaps in order of their first zones, and then of their second.
+pub fn find_overlaps(zones: [Zone]) -> List<Overlap> {
+  pieces = pieces_of(zones)
+  areas = zones.map(zone => zone.doubled_area())
+  nearby = nearby_pieces(pieces)
+  found = parallel.map(nearby.keys().sorted(), pair => {
+    measure(shared_corners(pieces, nearby[pair]), pair, zones, areas)
+  })
+
+  found.filter_map(overlap => overlap)
+}
+
+fn pieces_of(zones: [Zone]) -> List<Piece> {
+  box_places = places_for_boxes(zones)
+  var pieces = List<Piece>()
+  for at, zone in zones {
+    for ring in zone.rings {
+      is_clockwise = plane.doubled_ring_area(ring.points).negative
+      points = if is_clockwise { ring.points.reversed() } else { ring.points }
+      pieces.push(Piece {
+        zone: at,
+        border: Border(points, zone.places, box_places),
+        is_hole: ring.is_hole,
+      })
+    }
+  }
+
+  pieces
+}
+
+// This only affects speed. With the median, a few zones of very many decimals don't slow the rest.
+fn places_for_boxes(zones: [Zone]) -> Places {
+  median = zones.map(zone => zone.places).sorted().get(zones.size / 2) else 0
+  max(median, least_places_for_boxes)
+}
+
+fn Zone.doubled_area(self) -> Whole {
+  var total = Whole.small(0)
+  for ring in @rings {
+    area = Whole.from_big(plane.doubled_ring_area(ring.points).abs())
+    total = if ring.is_hole { total.minus(area) } else { total.plus(area) }
+  }
+
+  total
+}
+
+// For each two zones that have any, returns the pairs of their pieces whose boxes meet.
+fn nearby_pieces(pieces: [Piece]) -> Map<(Size, Size), List<(Size, Size)>> {
+  var nearby = Map<(Size, Size), List<(Size, Size)>>()
+  for (a, b) in bounds.meeting_pairs(pieces.map(piece => piece.border.extent())) {
+    if pieces[a].zone < pieces[b].zone {
+      nearby.get_or_insert((pieces[a].zone, pieces[b].zone), []).push((a, b))
+    }
+  }
+
+  nearby
+}
+
+fn shared_corners(pieces: [Piece], pairs: [(Size, Size)]) -> List<Corner> {
+  pairs.flat_map(((a, b)) => {
+    var corners = border.shared_corners(pieces[a].border, pieces[b].border)
+    if pieces[a].is_hole != pieces[b].is_hole {
+      for edit corner in corners { corner.reverse() }
+    }
+
+    corners
+  })
+}
+
+// Takes the corners of what a pair of zones share, and returns none if it has no area.
+fn measure(corners: [Corner], pair: (Size, Size), zones: [Zone], areas: [Whole]) -> Overlap? {
+  shared = region.doubled_area(corners)
+  if shared.is_zero() { return none }
+  (first, second) = pair
+  Overlap {
+    first: zones[first].feature,
+    second: zones[second].feature,
+    first_share: Share.of(shared, areas[first]),
+    second_share: Share.of(shared, areas[second]),
+    westmost: region.westmost(corners) else panic("ground that has an area has a corner"),
+    places: max(zones[first].places, zones[second].places),
+  }
+}
