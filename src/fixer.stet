@@ -1,13 +1,15 @@
 // Repairs a whole map.
+import parallel
 import scan
 import ./geojson { Feature }
+import ./overlaps { Zone }
 import ./repair
 import ./report { Report }
 import ./source { Patch }
 
 pub data Fixed { map: List<u8>, report: Report }
 
-pub fn fix(document: Str) -> Fixed {
+pub fn fix(document: Str, finds_overlaps: Bool = false) -> Fixed {
   // The map is the document with the patches of each feature's repair, and no others.
   claim if succeeds {
     last geojson.read_features(root) returned features
@@ -29,11 +31,13 @@ pub fn fix(document: Str) -> Fixed {
     }
   }
 
-  // The report has a problem just when some feature was left as it was for one.
+  // The report has a problem just when some feature was left as it was for one, or an overlap
+  // was looked for and found.
   claim if succeeds {
     last geojson.read_features returned features
       and result.report.has_problems()
-        == features.any(feature => repair.repair(feature).is_problem())
+        == (features.any(feature => repair.repair(feature).is_problem())
+          or (finds_overlaps and not overlaps.find_overlaps(zones_of(features)).is_empty()))
   }
 
   features = geojson.read_features(source.parse(document))
@@ -56,7 +60,18 @@ pub fn fix(document: Str) -> Fixed {
     if take outcome is :repaired(more) { patches.append(more) }
   }
 
+  if finds_overlaps {
+    zones = zones_of(features)
+    findings.add_overlaps(overlaps.find_overlaps(zones), zones.size, features, lines)
+  }
+
   Fixed { map: source.apply(document, patches), report: findings }
+}
+
+fn zones_of(features: [Feature]) -> List<Zone> {
+  parallel
+    .filled_by(features.size, at => repair.read_zone(features[at], at))
+    .filter_map(zone => zone)
 }
 
 // A geometry by itself has no members but its own.

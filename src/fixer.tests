@@ -133,3 +133,10 @@ test "everything but the polygon is kept, byte for byte" (properties: json.Sampl
   expect fix(before + "[[[0,0],[0,1],[1,1]]]" + after).map
     == (before + "[[[0,0],[1,1],[0,1],[0,0]]]" + after).bytes
 }
+
+test "the summary counts zones and overlaps even if there are none" {
+  (rings, zones) = each(("", "0 zones"), (district, "1 zone"))
+  findings = fix(polygon(rings), finds_overlaps: true).report
+  expect findings.text().ends_with(" 0 reported and left as is; {zones} compared, 0 overlaps")
+  expect not findings.has_problems()
+}

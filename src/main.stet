@@ -7,11 +7,12 @@ import ./fixer { Fixed }
 import ./geojson
 
 // Repairs the nesting of a GeoJSON map's polygons, and reports the boundaries that need redrawing.
-// Exits with 1 if any feature was reported and left as it was.
+// Exits with 1 if any feature was reported and left as it was, or if an overlap was found.
 data Options {
   map: cli.File,      // the GeoJSON file to read
   out: cli.File?,     // save the repaired map here, instead of printing it
   report: cli.File?,  // save the report here, instead of printing it on standard error
+  overlaps: Bool,     // also report each pair of zones that share ground
 }
 
 Options is cli.Cli { map as "MAP", out as "-o --out", report as "-r --report" }
@@ -25,12 +26,14 @@ const outputs_clash = "--out and --report are the same file"
 // The ways that a run can fail. Each one holds the message for the user.
 type Failure = bad_input(Text) | write_failed(Text)
 
-fn read_and_fix(map: Path) -> Fixed {
+fn read_and_fix(map: Path, finds_overlaps: Bool) -> Fixed {
   claim if succeeds {
-    last io.read_text(path, _) returned text and identical(path, map) and result == fixer.fix(text)
+    last io.read_text(path, _) returned text
+      and identical(path, map)
+      and result == fixer.fix(text, finds_overlaps)
   }
 
-  fixer.fix(io.read_text(map)) catch e {
+  fixer.fix(io.read_text(map), finds_overlaps) catch e {
     fail Failure.bad_input(match e {
       io.Error(problem) => "{problem}"
       json.Error(problem) => "the map {problem.reason}"
@@ -77,7 +80,8 @@ fn run(options: Options) -> u8 {
 
   // A run that succeeds has written the repaired map, and its exit code tells of any problem.
   claim if succeeds {
-    last read_and_fix(map) returned fixed
+    last read_and_fix(map, finds_overlaps) returned fixed
+      and finds_overlaps == options.overlaps
       and identical(map, options.map.path())
       and last write(output, contents, _) returned _
       and identical(output, options.out)
@@ -100,7 +104,7 @@ fn run(options: Options) -> u8 {
   refuse_same_file(options.map, options.out, "--out would overwrite the original map")
   refuse_same_file(options.map, options.report, "--report would overwrite the original map")
   refuse_same_file(options.out, options.report, outputs_clash)
-  fixed = read_and_fix(options.map.path())
+  fixed = read_and_fix(options.map.path(), options.overlaps)
   report = "{fixed.report.text()}\n"
 
   // The report is saved first, so that a new map is never found beside an old report.

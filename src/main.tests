@@ -147,3 +147,64 @@ test "whatever fails, the saved map is the old one or the new one" with scenario
     check_all_or_nothing("open --out fixed")
   })
 }
+
+// A feature's name and geometry, and its geometry after the run if that's different.
+data Entry { name: Str, given: Text, repaired: Text? = none }
+
+fn zone(name: Str, rings: Str, repaired: Str? = none) -> Entry {
+  Entry { name, given: polygon(rings), repaired: repaired.map(after => polygon(after)) }
+}
+
+// Runs the command on a map of these features, and checks all that it prints.
+fn check_run(options: Str, entries: [Entry], exit_code: u8, stderr: [Str]) {
+  write_file("map", map_of(entries.map(entry => (entry.name, entry.given))))
+  stdout = map_of(entries.map(entry => (entry.name, entry.repaired else entry.given)))
+  expect run_command("map {options}")
+    == CommandResult { exit_code, stdout, stderr: "{stderr.join("\n")}\n" }
+}
+
+fn week() -> List<Entry> {
+  [
+    zone("Mon", "[[0,0],[4,0],[4,4],[0,4]]", "[[0,0],[4,0],[4,4],[0,4],[0,0]]"),
+    zone("Tue", "[[3,1],[7,1],[7,3],[3,3],[3,1]]"),
+    zone("Park", "[[1,1],[2,1],[2,2],[1,2],[1,1]]"),
+    zone("Wed", "[[10,0],[12,0],[12,2],[10,2],[10,0]]"),
+    zone(
+      "Wed again",
+      "[[12,2],[12.0,0],[11,0],[1e1,0],[10,2]]",
+      "[[12,2],[10,2],[1e1,0],[11,0],[12.0,0],[12,2]]",
+    ),
+  ]
+}
+
+test "a park, a zone delivered twice and two that run together are reported" with scenarios {
+  with_tool(() => check_run("--overlaps", week(), 1, [
+    `Feature 1 (name "Mon", line 2) overlaps feature 2 (name "Tue", line 3):`,
+    "  12.5% of feature 1 and 25.0% of feature 2, at [3, 1]",
+    `Feature 1 (name "Mon", line 2) overlaps feature 3 (name "Park", line 4):`,
+    "  6.3% of feature 1 and all of feature 3, at [1, 1]",
+    `Feature 4 (name "Wed", line 5) overlaps feature 5 (name "Wed again", line 6):`,
+    "  all of feature 4 and all of feature 5, at [10, 0]",
+    "5 features: 2 repaired, 3 needed no repair, 0 reported and left as is; 5 zones compared, 3 overlaps",
+  ]))
+}
+
+test "zones aren't compared without --overlaps" with scenarios {
+  with_tool(() => check_run("", week(), 0, [
+    "5 features: 2 repaired, 3 needed no repair, 0 reported and left as is",
+  ]))
+}
+
+test "a saved report has the pairs, and only its summary is printed" with scenarios {
+  summary = "2 features: 1 repaired, 1 needed no repair, 0 reported and left as is; "
+    + "2 zones compared, 1 overlap"
+  with_tool(() => {
+    check_run("--overlaps --report todo", week()[..2], 1, [summary])
+    expect read_file("todo") == """
+      Feature 1 (name "Mon", line 2) overlaps feature 2 (name "Tue", line 3):
+        12.5% of feature 1 and 25.0% of feature 2, at [3, 1]
+      {summary}
+
+      """
+  })
+}

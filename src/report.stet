@@ -1,7 +1,9 @@
 // The report, which tells a person what to redraw and where.
 import printf
+import scan
 import ./geojson { Feature }
 import ./numeral { Places }
+import ./overlaps { Overlap }
 import ./plane { Point }
 import ./repair { Outcome }
 import ./ring { Place, enough_places }
@@ -10,7 +12,15 @@ import ./survey { Fault }
 // In degrees, this is about a centimeter.
 const least_places_for_a_cut = 7
 
-pub type Report { details: Text = "", repaired: Size = 0, unchanged: Size = 0, left: Size = 0 }
+pub type Report {
+  details: Text = "",
+  repaired: Size = 0,
+  unchanged: Size = 0,
+  left: Size = 0,
+  // This is none unless overlaps were looked for.
+  zones_compared: Size? = none,
+  overlaps: Size = 0,
+}
 
 pub fn Report.new() -> Report { Report {} }
 
@@ -33,11 +43,33 @@ pub fn Report.add(edit self, feature: Feature, line: Int, outcome: Outcome) {
   }
 }
 
-pub fn Report.has_problems(self) -> Bool { @left > 0 }
+// Call this once, after all of the features have been added.
+pub fn Report.add_overlaps(
+  edit self,
+  found: [Overlap],
+  zones_compared: Size,
+  features: [Feature],
+  lines: scan.LineIndex,
+) {
+  claim @has_problems() == ((old self).has_problems() or not found.is_empty())
+
+  @zones_compared = zones_compared
+  @overlaps += found.size
+  for overlap in found { @details.add(describe_overlap(overlap, features, lines)) }
+}
+
+pub fn Report.has_problems(self) -> Bool { @left > 0 or @overlaps > 0 }
 
 pub fn Report.summary(self) -> Text {
-  features = if @total() == 1 { "1 feature" } else { "{@total()} features" }
-  "{features}: {@repaired} repaired, {@unchanged} needed no repair, {@left} reported and left as is"
+  outcomes = "{@repaired} repaired, {@unchanged} needed no repair, {@left} reported and left as is"
+  features = "{counted(@total(), "feature")}: {outcomes}"
+  zones = @zones_compared else return features
+  "{features}; {counted(zones, "zone")} compared, {counted(@overlaps, "overlap")}"
+}
+
+// `with_noun` would put commas in the number.
+fn counted(count: Int, noun: Str) -> Text {
+  if count == 1 { "1 {noun}" } else { "{count} {noun}s" }
 }
 
 // The whole report, without a final line break.
@@ -46,11 +78,34 @@ pub fn Report.text(self) -> Text { @details + @summary() }
 fn Report.total(self) -> Int { @repaired + @unchanged + @left }
 
 fn title(feature: Feature, number: Int, line: Int) -> Text {
+  "Feature {number} ({clues_to(feature, line)})"
+}
+
+fn clues_to(feature: Feature, line: Int) -> Text {
   var clues = List<Text>()
   if feature.name is some(name) { clues.push("name {name.written()}") }
   if feature.id is some(id) { clues.push("id {id.written()}") }
   clues.push("line {line}")
-  "Feature {number} ({printf.replace_control_chars(clues.join(", "))})"
+  printf.replace_control_chars(clues.join(", "))
+}
+
+fn describe_overlap(overlap: Overlap, features: [Feature], lines: scan.LineIndex) -> Text {
+  names = [overlap.first, overlap.second].map(at => {
+    "{at + 1} ({clues_to(features[at], lines.line_at(features[at].whole.from))})"
+  })
+
+  first_share = "{overlap.first_share.words()} of feature {overlap.first + 1}"
+  second_share = "{overlap.second_share.words()} of feature {overlap.second + 1}"
+  "Feature {names[0]} overlaps feature {names[1]}:\n"
+    + "  {first_share} and {second_share}, at {locate_overlap(overlap)}\n"
+}
+
+fn locate_overlap(overlap: Overlap) -> Text {
+  places = max(overlap.places, least_places_for_a_cut)
+  factor = numeral.scale_factor(overlap.places, places)
+  x = overlap.westmost.x.times(factor).rounded(:half_even)
+  y = overlap.westmost.y.times(factor).rounded(:half_even)
+  write_point(Point { x, y }, places)
 }
 
 fn describe(fault: Fault, places: Places) -> Text {
