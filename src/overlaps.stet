@@ -102,17 +102,24 @@ fn shared_corners(pieces: [Piece], pairs: [(Size, Size)]) -> List<Corner> {
   })
 }
 
-// Takes the corners of what a pair of zones share, and returns none if it has no area.
+// Takes the corners of what a pair of zones share, and returns none if it has no area. Each of
+// `areas` is doubled, and is at its own zone's scale.
 fn measure(corners: [Corner], pair: (Size, Size), zones: [Zone], areas: [Whole]) -> Overlap? {
   shared = region.doubled_area(corners)
   if shared.is_zero() { return none }
   (first, second) = pair
+  places = max(zones[first].places, zones[second].places)
+  shares = [first, second].map(at => {
+    factor = numeral.scale_factor(zones[at].places, places)
+    Share.of(shared, areas[at].times(factor).times(factor))
+  })
+
   Overlap {
     first: zones[first].feature,
     second: zones[second].feature,
-    first_share: Share.of(shared, areas[first]),
-    second_share: Share.of(shared, areas[second]),
+    first_share: shares[0],
+    second_share: shares[1],
     westmost: region.westmost(corners) else panic("ground that has an area has a corner"),
-    places: max(zones[first].places, zones[second].places),
+    places,
   }
 }
