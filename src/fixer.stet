@@ -68,7 +68,22 @@ pub fn fix(document: Str, finds_overlaps: Bool = false) -> Fixed {
   Fixed { map: source.apply(document, patches), report: findings }
 }
 
+pub proof fn overlaps_never_change_the_map(document: Str) {
+  claim if fix(document, false) returns plain and fix(document, true) returns compared {
+    compared.map == plain.map
+  }
+}
+
 fn zones_of(features: [Feature]) -> List<Zone> {
+  claim overlaps.are_in_order(result)
+  claim every zone in result {
+    zone.feature < features.size and repair.read_zone(features[zone.feature], zone.feature) == zone
+  }
+
+  claim every at, feature in features {
+    if repair.read_zone(feature, at) is some(zone) { result.has(zone) }
+  }
+
   parallel
     .filled_by(features.size, at => repair.read_zone(features[at], at))
     .filter_map(zone => zone)

@@ -33,19 +33,74 @@ pub data Overlap {
 // A ring that's ready to be compared. `zone` is its zone's position.
 data Piece { zone: Size, border: Border, is_hole: Bool }
 
-// Returns the overlaps in order of their first zones, and then of their second.
+pub spec fn are_in_order(zones: [Zone]) -> Bool {
+  every at, zone in zones {
+    every earlier in 0..at { zones[earlier].feature < zone.feature }
+  }
+}
+
+spec fn Overlap.comes_before(self, other: Overlap) -> Bool {
+  @first < other.first or (@first == other.first and @second < other.second)
+}
+
+spec fn Overlap.is_between(self, pair: (Size, Size), zones: [Zone]) -> Bool {
+  pair.0 < zones.size
+    and pair.1 < zones.size
+    and @first == zones[pair.0].feature
+    and @second == zones[pair.1].feature
+}
+
 pub fn find_overlaps(zones: [Zone]) -> List<Overlap> {
+  proved require are_in_order(zones)
+
+  // Pairs are in order, with the lower feature first, so none is listed twice or is one zone.
+  claim every at, overlap in result {
+    overlap.first < overlap.second
+      and every earlier in 0..at { result[earlier].comes_before(overlap) }
+  }
+
+  // A pair is listed just when the area that's found for it isn't zero, however small it is.
+  claim last pieces_of returned pieces
+    and last nearby_pieces returned nearby
+    and every pair, close in nearby {
+      (any overlap in result { overlap.is_between(pair, zones) })
+        == (region.doubled_area(shared_corners(pieces, close)).numerator.value() != 0)
+    }
+
+  claim last nearby_pieces returned nearby and every overlap in result {
+    any pair, _ in nearby { overlap.is_between(pair, zones) }
+  }
+
   pieces = pieces_of(zones)
   areas = zones.map(zone => zone.doubled_area())
   nearby = nearby_pieces(pieces)
-  found = parallel.map(nearby.keys().sorted(), pair => {
+  pairs = nearby.keys().sorted()
+  prove every at, pair in pairs {
+    every earlier in 0..at { pairs[earlier] < pair }
+  }
+
+  found = parallel.map(pairs, pair => {
     measure(shared_corners(pieces, nearby[pair]), pair, zones, areas)
   })
+
+  prove every at, each in found {
+    if each is some(overlap) { overlap.is_between(pairs[at], zones) }
+  }
+
+  prove every at, each in found {
+    every earlier in 0..at {
+      if found[earlier] is some(before) and each is some(after) { before.comes_before(after) }
+    }
+  }
 
   found.filter_map(overlap => overlap)
 }
 
 fn pieces_of(zones: [Zone]) -> List<Piece> {
+  claim every at, piece in result {
+    every earlier in 0..at { result[earlier].zone <= piece.zone }
+  }
+
   box_places = places_for_boxes(zones)
   var pieces = List<Piece>()
   for at, zone in zones {
@@ -81,6 +136,16 @@ fn Zone.doubled_area(self) -> Whole {
 
 // For each two zones that have any, returns the pairs of their pieces whose boxes meet.
 fn nearby_pieces(pieces: [Piece]) -> Map<(Size, Size), List<(Size, Size)>> {
+  claim every pair, _ in result { pair.0 < pair.1 }
+  claim every a, first in pieces {
+    every b in a + 1..pieces.size {
+      if first.zone < pieces[b].zone
+          and pieces[b].border.extent().shares_a_point(first.border.extent()) {
+        result.get((first.zone, pieces[b].zone)) is some(close) and close.has((a, b))
+      }
+    }
+  }
+
   var nearby = Map<(Size, Size), List<(Size, Size)>>()
   for (a, b) in bounds.meeting_pairs(pieces.map(piece => piece.border.extent())) {
     if pieces[a].zone < pieces[b].zone {
@@ -105,6 +170,9 @@ fn shared_corners(pieces: [Piece], pairs: [(Size, Size)]) -> List<Corner> {
 // Takes the corners of what a pair of zones share, and returns none if it has no area. Each of
 // `areas` is doubled, and is at its own zone's scale.
 fn measure(corners: [Corner], pair: (Size, Size), zones: [Zone], areas: [Whole]) -> Overlap? {
+  claim (result is none) == (region.doubled_area(corners).numerator.value() == 0)
+  claim if result is some(overlap) { overlap.is_between(pair, zones) }
+
   shared = region.doubled_area(corners)
   if shared.is_zero() { return none }
   (first, second) = pair

@@ -85,18 +85,29 @@ pub fn repair(feature: Feature) -> Outcome {
 // Returns none if the feature has no ring, or is left as it was for a problem. This reads it
 // afresh, so that a repair is the same whether or not zones are wanted.
 pub fn read_zone(feature: Feature, position: Size) -> Zone? {
+  claim (result is not none)
+    == (not repair(feature).is_problem()
+      and feature.read_areas() returns areas
+      and all_rings(areas).size > 0)
+
+  // The zone has all of the feature's rings, with nothing rounded.
+  claim if result is some(zone) {
+    zone.feature == position
+      and feature.read_areas() returns areas
+      and are_outlines(zone.rings.map(ring => ring.points), all_rings(areas), zone.places)
+  }
+
   areas = feature.read_areas() catch _ { return none }
   rings = rings_of(areas)
   if rings.is_empty() { return none }
   places = places_needed(rings)
   outlines = outlines_of(rings, places)
   :sound(layout) = survey.survey(outlines) else return none
-  var zone = Zone { feature: position, rings: [], places }
-  for at, points in take outlines {
-    zone.rings.push(ZoneRing { points, is_hole: layout.containers[at].size % 2 == 1 })
-  }
+  nested = List.filled_by(outlines.size, at => {
+    ZoneRing { points: outlines[at], is_hole: layout.containers[at].size % 2 == 1 }
+  })
 
-  zone
+  Zone { feature: position, rings: nested, places }
 }
 
 fn ring_counts(areas: [Area]) -> List<Size> { areas.map(area => area.rings.size) }

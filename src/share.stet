@@ -22,6 +22,7 @@ pub fn Share.of(shared: Fraction, total: Whole) -> Share {
     panic("shared ground has some area, and no more than its zone has")
   }
 
+  proof shared.numerator.equals_by_value(all)
   if shared.numerator == all { return :all }
   thousandfold = shared.numerator.times(:small(1000))
   if thousandfold.is_below(all) { return :sliver }
