@@ -31,7 +31,7 @@ The plane is flat, so a zone across the antimeridian must be split there first.
 | Exit code | Meaning |
 |-|-|
 | 0 | The map was written, and there's nothing to report. |
-| 1 | The map was written, but some features were reported and left as they were. |
+| 1 | The map was written, but some features were reported and left as they were, or zones overlap. |
 | 2 | The command line is wrong, or the file can't be read as GeoJSON. No map was written. |
 | 3 | The map or the report couldn't be written. |
 
@@ -40,6 +40,23 @@ when one feature has thousands of them, take time that grows with the square of 
 that are nested, repeated or all overlapping, edges that meet at one point, long slanted edges side
 by side, and parks that are level with as many of the boundary's edges.
 [NOTES.md](NOTES.md) has the finer rules, such as for rings that touch.
+
+## Finding zones that overlap
+With `--overlaps`, the report also lists each pair of zones that share ground, however thin. Nothing
+is cut out. Zones that only touch don't overlap, and nor does one that's in another's hole.
+
+    Feature 1 (name "Mon", line 2) overlaps feature 2 (name "Tue", line 3):
+      12.5% of feature 1 and 25.0% of feature 2, at [3, 1]
+    Feature 1 (name "Mon", line 2) overlaps feature 3 (name "Park", line 4):
+      6.3% of feature 1 and all of feature 3, at [1, 1]
+    3 features: 1 repaired, 2 needed no repair, 0 reported and left as is; 3 zones compared, 2 overlaps
+
+The shares say how much of each zone's ground is shared, and the place is the westmost point of it.
+**Features that need redrawing or can't be read aren't compared, so run again once they're mended.**
+
+A city of 10,000 zones with slivers along every boundary, and its outline (106 MB), took 8 seconds and
+0.9 GB. Ten of them in one map took a minute and 9 GB. Time grows with the square of the number of
+rings whose bounding boxes all meet, as those of thousands of concentric zones would.
 
 ## What's proved
 The proofs are about runs that don't panic. They start from the values that were found in the JSON
@@ -64,13 +81,23 @@ text and the rings that were gathered from them, both of which are only tested.
 - **Only a repaired polygon's `coordinates` and `type` change.** Every other byte is kept, including
   each feature's properties, and the whole of a feature that's reported or needed no repair.
 - **A run that finishes exits with 1 just when a feature was left** for redrawing or as unreadable,
-  and otherwise with 0. Without `--report`, it has printed the whole report on standard error.
+  or `--overlaps` found a pair, and otherwise with 0. Without `--report`, it has printed the whole
+  report on standard error.
+- **The map is the same, byte for byte, with or without `--overlaps`,** if both runs write one.
+- **The zones are just the features that have a ring and weren't left,** with all their rings' points.
+- **No pair of zones is found twice, and pairs are in order,** with the lower feature first.
+- **Two nearby zones are a pair just when the area worked out for their shared ground isn't zero,**
+  however small it is. That this area is right, and that no overlap is missed as too far apart, are
+  only tested, and so is the place.
+- **A share is rightly classed and rounded** as all, under 0.1%, over 99.9% or the nearest tenth, given
+  the two areas. Writing the pairs into the report is only tested.
 - **No file is written unless the system has said that it isn't the original map.** That doesn't
   cover another program renaming files during the run, or the shell's `>`.
 
 ## What's checked on each run
 - The spans that are replaced are in order and don't overlap, and each hole has a boundary directly
   around it. If not, the run panics before it writes anything.
+- An overlap's area is positive, and is no more than either zone's. If not, the run panics likewise.
 - No file can be written but the two that the command line names.
 
 ## What's only tested
@@ -80,6 +107,8 @@ text and the rings that were gathered from them, both of which are only tested.
 - The report's text. Both models check that each place is on the rings named. The second also checks
   each line's fault, that something is wrong at each place, how the place is rounded, and that none
   is listed twice.
+- The list of overlaps. A third model (test/overlaps.py) works out each line exactly, for thousands of
+  random pairs that have holes, often touch, and differ in their decimals.
 - That a ring isn't closed again if its ends are equal but spelled differently.
 - Exit codes 2 and 3, the speed on large maps, that the saved files hold the map and the report, and
   that a crash leaves no half-saved map.
