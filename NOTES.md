@@ -1,7 +1,8 @@
 # Notes
 
 ## Open questions about the spec
-None.
+- Should a symbolic link be replaced if it has the map's or the report's name in the folder? Saving
+  through it would change another file, so for now it's left alone, and the run fails.
 
 ## Rules that must always hold
 1. No point is lost or moved, and each keeps the digits it was written with.
@@ -18,6 +19,9 @@ None.
 9. A feature whose polygon has a point of more than four numbers is never rewritten.
 10. With `--overlaps`, two zones are listed, once, just when they share ground, however little.
 11. The map that's written is the same, byte for byte, with or without `--overlaps`.
+12. A map or a report that's saved into a folder has just the bytes that would have been printed
+    without the option.
+13. No other file in that folder is changed, and nothing else is left there.
 
 ## Other rules
 - The map is UTF-8 JSON of under 1 GiB: a FeatureCollection, a Feature or a bare geometry.
@@ -62,6 +66,12 @@ None.
 - The summary's four counts are in plain digits, with no commas.
 - With `--report`, the report is saved before the map, and its last line goes to standard error too.
   Without it, the report is printed after the map is written, so exit code 3 may leave a new map.
+- If `--out` names a folder that exists, or a link to one, the map is saved in it under the last part of
+  MAP as it was typed, even if MAP is a link. `--report` adds `.txt` to that name. A file of that name is
+  replaced. No folder is made, so a name that doesn't exist is a file's.
+- The run exits with 2 if that name in the folder is the original map or a link to it, or is the file
+  that the other option names. It exits with 3 if it's a folder, any other link or a pipe, or is too long.
+- A report that has been saved stays, even if the map then can't be written or would overwrite it.
 - Only `--out` and `--report` are checked, and not where the shell sends the command's output.
 - For `--overlaps`, a zone is a feature that has a ring, and was repaired or needed no repair. All the
   polygons of a GeometryCollection are one zone. Its ground leaves out holes, and includes islands.
