@@ -1,4 +1,4 @@
-// ringfix MAP [--out FILE] [--report FILE]
+// ringfix MAP [--out PATH] [--report PATH] [--overlaps]
 import cli
 import io
 import json
@@ -8,10 +8,11 @@ import ./geojson
 
 // Repairs the nesting of a GeoJSON map's polygons, and reports the boundaries that need redrawing.
 // Exits with 1 if any feature was reported and left as it was, or if an overlap was found.
+// In a folder, the map is saved under MAP's file name, and the report under that name plus .txt.
 data Options {
   map: cli.File,      // the GeoJSON file to read
-  out: cli.File?,     // save the repaired map here, instead of printing it
-  report: cli.File?,  // save the report here, instead of printing it on standard error
+  out: cli.File?,     // save the repaired map to this file or folder, instead of printing it
+  report: cli.File?,  // save the report to this file or folder, instead of standard error
   overlaps: Bool,     // also report each pair of zones that share ground
 }
 
@@ -42,17 +43,46 @@ fn read_and_fix(map: Path, finds_overlaps: Bool) -> Fixed {
   }
 }
 
-fn refuse_same_file(first: cli.File?, second: cli.File?, message: Str) {
+// Returns the file that an option names. In a folder, that has the map's name followed by `suffix`.
+fn destination(option: cli.File?, map: Path, suffix: Str) -> Path? {
+  claim if succeeds { is_destination(result, option, map, suffix) }
+
+  named = try option?.path()
+  found = io.stat(named) catch e { fail Failure.bad_input("{e}") }
+  if found?.kind is not some(:folder) { return named }
+
+  name = map.name() else fail Failure.bad_input("{io.error(map, :is_folder)}")
+  file = named.inside(name.text() + suffix) else panic("a file's name is still one with a suffix")
+  file
+}
+
+// True if `output` is where `option` says to save, by what the system said is at that path.
+spec fn is_destination(output: Path?, option: cli.File?, map: Path, suffix: Str) -> Bool {
+  if option is some(named) {
+    output is not none and any io.stat(path) returned found {
+      identical(path, named.path())
+        and if found?.kind is some(:folder) {
+          map.name() is some(name) and identical(output, path.inside(name.text() + suffix))
+        } else {
+          identical(output, some(path))
+        }
+    }
+  } else {
+    output is none
+  }
+}
+
+fn refuse_same_file(first: Path?, second: Path?, message: Str) {
   (some(a), some(b)) = (first, second) else return
-  is_same = io.is_same_file(a.path(), b.path()) catch e { fail Failure.bad_input("{e}") }
+  is_same = io.is_same_file(a, b) catch e { fail Failure.bad_input("{e}") }
   if is_same { fail Failure.bad_input(message) }
 }
 
-fn write(file: cli.File?, contents: [u8], what: Str) {
+fn write(file: Path?, contents: [u8], what: Str) {
   claim never uses files except [io.save_or_print]
-  claim before io.save_or_print(path, _) { identical(path, file?.path()) }
+  claim before io.save_or_print(path, _) { identical(path, file) }
 
-  io.save_or_print(file?.path(), add => add(contents)) catch e {
+  io.save_or_print(file, add => add(contents)) catch e {
     fail Failure.write_failed("couldn't write the {what}: {e}")
   }
 }
@@ -73,7 +103,7 @@ fn run(options: Options) -> u8 {
   claim before write(output, _, _) {
     if output is some(file) {
       any io.is_same_file(first, second) returned false {
-        identical(first, options.map.path()) and identical(second, file.path())
+        identical(first, options.map.path()) and identical(second, file)
       }
     }
   }
@@ -84,7 +114,7 @@ fn run(options: Options) -> u8 {
       and finds_overlaps == options.overlaps
       and identical(map, options.map.path())
       and last write(output, contents, _) returned _
-      and identical(output, options.out)
+      and is_destination(output, options.out, map, "")
       and contents == fixed.map
       and result == if fixed.report.has_problems() { 1 } else { 0 }
   }
@@ -96,27 +126,31 @@ fn run(options: Options) -> u8 {
         last Stderr.write(printed) returned :done and printed == "{fixed.report.text()}\n".bytes
       } else {
         any write(output, contents, _) returned _ {
-          identical(output, options.report) and contents == "{fixed.report.text()}\n".bytes
+          is_destination(output, options.report, options.map.path(), ".txt")
+            and contents == "{fixed.report.text()}\n".bytes
         }
       }
   }
 
-  refuse_same_file(options.map, options.out, "--out would overwrite the original map")
-  refuse_same_file(options.map, options.report, "--report would overwrite the original map")
-  refuse_same_file(options.out, options.report, outputs_clash)
-  fixed = read_and_fix(options.map.path(), options.overlaps)
+  original = options.map.path()
+  map_file = destination(options.out, original, "")
+  report_file = destination(options.report, original, ".txt")
+  refuse_same_file(original, map_file, "--out would overwrite the original map")
+  refuse_same_file(original, report_file, "--report would overwrite the original map")
+  refuse_same_file(map_file, report_file, outputs_clash)
+  fixed = read_and_fix(original, options.overlaps)
   report = "{fixed.report.text()}\n"
 
   // The report is saved first, so that a new map is never found beside an old report.
-  if options.report is not none {
-    write(options.report, report, "report")
+  if report_file is not none {
+    write(report_file, report, "report")
 
     // Two names can only be seen to clash once their file exists.
-    refuse_same_file(options.out, options.report, outputs_clash)
+    refuse_same_file(map_file, report_file, outputs_clash)
   }
 
-  write(options.out, fixed.map, "map")
-  if options.report is none { print_report(report) } else { io.print_error(fixed.report.summary()) }
+  write(map_file, fixed.map, "map")
+  if report_file is none { print_report(report) } else { io.print_error(fixed.report.summary()) }
   if fixed.report.has_problems() { 1 } else { 0 }
 }
 
