@@ -27,6 +27,10 @@ const outputs_clash = "--out and --report are the same file"
 // The ways that a run can fail. Each one holds the message for the user.
 type Failure = bad_input(Text) | write_failed(Text)
 
+fn write_failure(what: Str, cause: io.Error) -> Failure {
+  :write_failed("couldn't write the {what}: {cause}")
+}
+
 fn read_and_fix(map: Path, finds_overlaps: Bool) -> Fixed {
   claim if succeeds {
     last io.read_text(path, _) returned text
@@ -44,7 +48,7 @@ fn read_and_fix(map: Path, finds_overlaps: Bool) -> Fixed {
 }
 
 // Returns the file that an option names. In a folder, that has the map's name followed by `suffix`.
-fn destination(option: cli.File?, map: Path, suffix: Str) -> Path? {
+fn destination(option: cli.File?, map: Path, suffix: Str, what: Str) -> Path? {
   claim if succeeds { is_destination(result, option, map, suffix) }
 
   named = try option?.path()
@@ -52,7 +56,12 @@ fn destination(option: cli.File?, map: Path, suffix: Str) -> Path? {
   if found?.kind is not some(:folder) { return named }
 
   name = map.name() else fail Failure.bad_input("{io.error(map, :is_folder)}")
+
+  // A save to a path from `inside` refuses a link, which could lead to another ward's file.
   file = named.inside(name.text() + suffix) else panic("a file's name is still one with a suffix")
+
+  // A name that can't even be looked up, such as one that's too long, can't be written.
+  _ = io.stat(file) catch e { fail write_failure(what, e) }
   file
 }
 
@@ -82,9 +91,7 @@ fn write(file: Path?, contents: [u8], what: Str) {
   claim never uses files except [io.save_or_print]
   claim before io.save_or_print(path, _) { identical(path, file) }
 
-  io.save_or_print(file, add => add(contents)) catch e {
-    fail Failure.write_failed("couldn't write the {what}: {e}")
-  }
+  io.save_or_print(file, add => add(contents)) catch e { fail write_failure(what, e) }
 }
 
 // `io.print_error` would ignore a write that failed.
@@ -133,8 +140,8 @@ fn run(options: Options) -> u8 {
   }
 
   original = options.map.path()
-  map_file = destination(options.out, original, "")
-  report_file = destination(options.report, original, ".txt")
+  map_file = destination(options.out, original, "", "map")
+  report_file = destination(options.report, original, ".txt", "report")
   refuse_same_file(original, map_file, "--out would overwrite the original map")
   refuse_same_file(original, report_file, "--report would overwrite the original map")
   refuse_same_file(map_file, report_file, outputs_clash)

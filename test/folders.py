@@ -1,0 +1,91 @@
+#!/usr/bin/env python3
+"""Saves into real folders, with links and odd names, and checks every file after each run."""
+import os
+import subprocess
+import tempfile
+
+MAP = b'{"type":"Polygon","coordinates":[[[0,0],[0,1.50],[1,1]]]}'
+FIXED = b'{"type":"Polygon","coordinates":[[[0,0],[1,1],[0,1.50],[0,0]]]}'
+REPORT = b"1 feature: 1 repaired, 0 needed no repair, 0 reported and left as is\n"
+
+
+def contents(path):
+    if os.path.islink(path):
+        return os.readlink(path)
+    if not os.path.isfile(path):
+        return os.stat(path).st_mode
+    with open(path, "rb") as file:
+        return file.read()
+
+
+def snapshot(top):
+    paths = [f"{at}/{name}" for at, folders, files in os.walk(top) for name in folders + files]
+    return {os.path.relpath(path, f"{top}/here"): contents(path) for path in paths}
+
+
+def run(setup, arguments):
+    """Returns the exit code, standard error, and what's now at each name that changed."""
+    with tempfile.TemporaryDirectory(dir=".") as top:
+        for name in ["here/in/ward", "here/fixed/other", "far/away"]:
+            os.makedirs(os.path.dirname(f"{top}/{name}"))
+            with open(f"{top}/{name}", "wb") as file:
+                file.write(MAP)
+        subprocess.run(setup, shell=True, check=True, cwd=f"{top}/here")
+        before = snapshot(top)
+        done = subprocess.run([os.environ["PROGRAM"], *arguments.split()],
+                              cwd=f"{top}/here", capture_output=True, timeout=60)
+        after = snapshot(top)
+    changes = {name: after.get(name) for name, _ in before.items() ^ after.items()}
+    return done.returncode, done.stderr, changes
+
+
+def expect_saved(setup, arguments, files):
+    outcome = run(setup, arguments)
+    assert outcome == (0, REPORT, files), (setup, arguments, outcome)
+
+
+def expect_refused(setup, arguments, exit_code, message):
+    code, stderr, changes = run(setup, arguments)
+    assert (code, changes) == (exit_code, {}), (setup, arguments, code, changes, stderr)
+    assert stderr.decode().splitlines()[-1].startswith(f"ringfix: {message}"), stderr
+
+
+# A link that the command line names is followed, even if it's in a folder that's saved into.
+link = "ln -s ../far link"
+expect_saved(link, "in/ward -o link -r link/", {"../far/ward": FIXED, "../far/ward.txt": REPORT})
+expect_saved(link, "in/ward --out . --report link", {"ward": FIXED, "../far/ward.txt": REPORT})
+expect_saved(link, "in/ward --out=link/map -r.", {"../far/map": FIXED, "ward.txt": REPORT})
+expect_saved(link, "link/away --out .", {"away": FIXED})
+
+# The name is the one that was typed.
+expect_saved("ln -s ../../far/away in/latest", "in/latest -o fixed -r in",
+             {"fixed/latest": FIXED, "in/latest.txt": REPORT})
+for name in [".hidden", "-ward", "ward.txt", "a\\..\\{b}", "Süd", os.fsdecode(b"S\xfcd"), "w" * 251]:
+    expect_saved(f"cp in/ward 'in/{name}'", f"in/{name} -o fixed -r fixed",
+                 {f"fixed/{name}": FIXED, f"fixed/{name}.txt": REPORT})
+
+longest = "w" * 255
+expect_saved(f"cp in/ward {longest}", f"{longest} -o fixed", {f"fixed/{longest}": FIXED})
+expect_refused(f"cp in/ward {longest}", f"{longest} -r fixed", 3, "couldn't write the report")
+
+for options, what, file, saved in [(["-o", "--out"], "map", "fixed/ward", FIXED),
+                                   (["-r", "--report"], "report", "fixed/ward.txt", REPORT)]:
+    for option in options:
+        arguments = f"in/ward {option} fixed"
+
+        # A development build warns that a hard link keeps its contents, as it does for a named file.
+        _, warned, _ = run(f"ln fixed/other {file}", f"in/ward {option} {file}")
+        assert run(f"ln fixed/other {file}", arguments) == (0, warned, {file: saved})
+
+        for make in ["ln in/ward", "ln -s ../in/ward"]:
+            expect_refused(f"{make} {file}", arguments, 2, f"{options[1]} would overwrite the original")
+        for target in ["other", "missing", os.path.basename(file), ".",
+                       "../../far", "../../far/away", "../../far/missing"]:
+            expect_refused(f"ln -s {target} {file}", arguments, 3, f"couldn't write the {what}")
+        for make in ["mkdir", "mkfifo"]:
+            expect_refused(f"{make} {file}", arguments, 3, f"couldn't write the {what}")
+
+for setup, arguments in [("ln -s in link", "in/ward -o link"),
+                         ("ln -s ../fixed/other in/other", "in/other -o fixed"),
+                         ("ln -s ../../far/away in/latest", "in/latest -o in")]:
+    expect_refused(setup, arguments, 2, "--out would overwrite the original")
