@@ -71,7 +71,7 @@ spec fn is_destination(output: Path?, option: cli.File?, map: Path, suffix: Str)
     output is not none and any io.stat(path) returned found {
       identical(path, named.path())
         and if found?.kind is some(:folder) {
-          map.name() is some(name) and identical(output, path.inside(name.text() + suffix))
+          map.name() is some(name) and is_in_folder(output, path, name.text() + suffix)
         } else {
           identical(output, some(path))
         }
@@ -79,6 +79,11 @@ spec fn is_destination(output: Path?, option: cli.File?, map: Path, suffix: Str)
   } else {
     output is none
   }
+}
+
+// A proof's strings have no limit on their size, but those that `inside` takes do.
+spec fn is_in_folder(output: Path?, folder: Path, name: Str) -> Bool {
+  name.size > Size.max_items() or identical(output, folder.inside(name))
 }
 
 fn refuse_same_file(first: Path?, second: Path?, message: Str) {
@@ -113,6 +118,14 @@ fn run(options: Options) -> u8 {
         identical(first, options.map.path()) and identical(second, file)
       }
     }
+  }
+
+  // Even a run that fails writes nothing but the map and the report, each to its own destination.
+  claim before write(output, contents, _) {
+    last read_and_fix(map, _) returned fixed
+      and ((is_destination(output, options.out, map, "") and contents == fixed.map)
+        or (is_destination(output, options.report, map, ".txt")
+          and contents == "{fixed.report.text()}\n".bytes))
   }
 
   // A run that succeeds has written the repaired map, and its exit code tells of any problem.
