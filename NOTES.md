@@ -3,6 +3,8 @@
 ## Open questions about the spec
 - Should a symbolic link be replaced if it has the map's or the report's name in the folder? Saving
   through it would change another file, so for now it's left alone, and the run fails.
+- Does rule 13 cover a run that's killed, as by Ctrl-C? For now it doesn't. One that's killed while it's
+  saving may leave a hidden temporary file, which the next save of that name removes.
 
 ## Rules that must always hold
 1. No point is lost or moved, and each keeps the digits it was written with.

@@ -22,6 +22,16 @@ Features and their rings are counted from 1, and lines are those of the original
 `--out` the map goes to standard output, and without `--report` the report goes to standard error.
 Neither option may name the original map.
 
+Either may name a folder that exists, or a link to one. The map is saved there under its own file's
+name, and the report under that name plus `.txt`. Files with those names are replaced without asking.
+This saves `fixed/ward3.geojson` and `fixed/ward3.geojson.txt`:
+
+    tmp/ringfix in/ward3.geojson --out fixed/ --report fixed/
+
+The slash is optional. But no folder is made, so without it a mistyped folder becomes a file's name.
+The run fails if the name in the folder is the original map, a folder or a symbolic link. A run that's
+killed while it's saving may leave a hidden `.NAME.….saving~` file, which the next save of NAME removes.
+
 **Don't point `>` or `>>` at the map or the report.** The command doesn't check where the shell sends
 its output. `> MAP` empties the contractor's file, `>> MAP` adds to it, and `--report F > F` loses
 the repaired map.
@@ -93,12 +103,15 @@ text and the rings that were gathered from them, both of which are only tested.
   the two areas. Writing the pairs into the report is only tested.
 - **No file is written unless the system has said that it isn't the original map.** That doesn't
   cover another program renaming files during the run, or the shell's `>`.
+- **Nothing is saved but the map and the report, each where its option says.** That's the path that
+  was named or, if the system said that it's a folder, MAP's last part inside it, plus `.txt` for the
+  report. That a save changes no other file, and leaves none behind, is only tested.
 
 ## What's checked on each run
 - The spans that are replaced are in order and don't overlap, and each hole has a boundary directly
   around it. If not, the run panics before it writes anything.
 - An overlap's area is positive, and is no more than either zone's. If not, the run panics likewise.
-- No file can be written but the two that the command line names.
+- Nothing can be written outside the files and folders that the command line names, counting MAP.
 
 ## What's only tested
 - The steps that are named above. Two slow models judge thousands of random rings that often touch
@@ -112,3 +125,4 @@ text and the rings that were gathered from them, both of which are only tested.
 - That a ring isn't closed again if its ends are equal but spelled differently.
 - Exit codes 2 and 3, the speed on large maps, that the saved files hold the map and the report, and
   that a crash leaves no half-saved map.
+- Saving into folders that hold links, under odd names (test/folders.py), and from two runs at once.

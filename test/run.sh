@@ -48,6 +48,8 @@ expect_text err 'no such file or folder'
 
 expect_exit 0 "$PROGRAM" --help
 expect_text out usage
+expect_text out 'map to this file or folder'
+expect_text out 'report to this file or folder'
 
 # Without --report, standard error has the only copy of the report. With it, that's just a summary.
 with_no_stderr() { "$@" 2>&-; }
