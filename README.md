@@ -69,43 +69,51 @@ A city of 10,000 zones with slivers along every boundary, and its outline (106 M
 rings whose bounding boxes all meet, as those of thousands of concentric zones would.
 
 ## What's proved
-The proofs are about runs that don't panic. They start from the values that were found in the JSON
-text and the rings that were gathered from them, both of which are only tested.
+The proofs are about runs that don't panic. The rules below also rely on four jobs that are only tested:
 
-- **Numbers are exact.** A point's x and y are the numbers that its digits spell, and nothing is
-  rounded in scaling or comparing them, or in telling which side of a line a point is on.
+- finding the features and their rings in the file's text
+- finding which rings are inside which
+- wording the report, including that it has an entry for each problem that was found
+- getting the finished map onto standard output, and the map or the report into its file, intact
+
+### Repairs
+- **Numbers are exact.** A point's x and y are the numbers that its digits spell. A repair rounds
+  nothing in comparing them, or in telling which side of a line a point is on.
 - **A zone is left for redrawing if any of its edges passes through another,** however slightly, in
-  one ring or in two. All of the rings that were gathered are searched. Finding rings that cross
-  only at a corner, or along a shared stretch, is only tested, and so is not reporting a good zone.
-- **A zone that isn't reported has no ring that's filled completely.** Each ring's exact area is more
-  than the total of the rings that were found directly inside it. Finding those is only tested, and
-  so is not reporting a ring that keeps a sliver.
+  one ring or in two. Finding rings that cross just at a corner, or along a shared stretch, is only
+  tested. So is accepting a good zone.
+- **A zone is left for redrawing if a ring is filled completely,** which is when the areas of the rings
+  directly inside it add up to its own. Accepting a ring that keeps a sliver is only tested.
 - **A feature is left as unreadable if its polygon has a point of more than four numbers,** under any
-  brackets and in any member of a collection. That two to four are accepted is only tested.
+  brackets and in any member of a collection. Accepting two to four is only tested.
 - **Each ring of a repaired zone is written exactly once.** It keeps every point's text but for white
   space, in order or in reverse order, and gains at most a copy of its first point.
 - **A ring is a hole just when it's inside an odd number of others,** and it's written under the
-  boundary directly around it. Finding which rings are inside which is only tested.
-- **Those rings are closed, no boundary runs clockwise, and no hole runs counterclockwise,** by the
-  sign of its area. That a ring with no area is reported instead is only tested.
+  boundary directly around it.
+- **A repaired zone's rings are closed, no boundary runs clockwise, and no hole runs counterclockwise.**
+  A ring's ends are proved to match in x and y. That their altitudes match is only tested.
 - **Only a repaired polygon's `coordinates` and `type` change.** Every other byte is kept, including
   each feature's properties, and the whole of a feature that's reported or needed no repair.
-- **A run that finishes exits with 1 just when a feature was left** for redrawing or as unreadable,
-  or `--overlaps` found a pair, and otherwise with 0. Without `--report`, it has printed the whole
-  report on standard error.
+
+### Overlaps
 - **The map is the same, byte for byte, with or without `--overlaps`,** if both runs write one.
-- **The zones are just the features that have a ring and weren't left,** with all their rings' points.
-- **No pair of zones is found twice, and pairs are in order,** with the lower feature first.
-- **Two nearby zones are a pair just when the area worked out for their shared ground isn't zero,**
-  however small it is. That this area is right, and that no overlap is missed as too far apart, are
-  only tested, and so is the place.
-- **A share is rightly classed and rounded** as all, under 0.1%, over 99.9% or the nearest tenth, given
-  the two areas. Writing the pairs into the report is only tested.
+- **The zones to compare are just the features that have a ring, and were repaired or needed no repair.**
+- **No pair of zones is found twice, and pairs are in order,** with the lower feature number first.
+- **Two zones are a pair just when they share ground, but this is mostly only tested.** It's proved
+  that once their shared area is worked out, any area but zero counts, however small. Choosing which
+  zones are near enough to measure, and working out the area and the place, are only tested.
+- **A share is rounded rightly,** to all, under 0.1%, over 99.9% or the nearest tenth of a percent.
+  That it's worked out from the right two areas is only tested.
+
+### Files and exit codes
+- **A run that finishes exits with 1 just when a feature was left** for redrawing or as unreadable,
+  or `--overlaps` found a pair, and otherwise with 0. Without `--report`, it has printed the report
+  on standard error.
 - **No file is written unless the system has said that it isn't the original map.** That doesn't
-  cover another program renaming files during the run, or the shell's `>`.
-- **Nothing is saved but the map and the report, each where its option says.** That's the path that
-  was named or, if the system said that it's a folder, MAP's last part inside it, plus `.txt` for the
-  report. That a save changes no other file, and leaves none behind, is only tested.
+  cover a map that's piped in, the shell's `>`, or another program renaming files during the run.
+- **Nothing is saved but the map and the report, each where its option says.** In a folder, that's under
+  the map's own file name, plus `.txt` for the report. That a save changes no other file, and leaves
+  none behind, is only tested.
 
 ## What's checked on each run
 - The spans that are replaced are in order and don't overlap, and each hole has a boundary directly
