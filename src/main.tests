@@ -515,3 +515,51 @@ test "shares are right when one zone has more decimals" with scenarios {
       + "2 zones compared, 1 overlap",
   ]))
 }
+
+const three_corners = "[[2,0],[4,0],[4,2]],[[4,2],[4,4],[2,4]],[[2,4],[0,4],[0,2]]"
+
+test "a boundary in pieces is left for redrawing, and isn't compared" with scenarios {
+  entries = [
+    zone("Square", "{three_corners},[[0,2],[0,0],[2,0]]"),
+    zone("Elm", "[[0,0],[8.50,0],[8.50,8],[0,8]]", "[[0,0],[8.50,0],[8.50,8],[0,8],[0,0]]"),
+  ]
+  with_tool(() => check_run("--overlaps", entries, 1, [
+    `Feature 1 (name "Square", line 2) needs redrawing:`,
+    "  ring 4 and earlier open rings may be pieces of one boundary, meeting at [0, 2]",
+    "2 features: 1 repaired, 0 needed no repair, 1 reported and left as is; "
+      + "1 zone compared, 0 overlaps",
+  ]))
+}
+
+test "pieces meet across members, whatever their direction, spelling and altitude" with scenarios {
+  hill = collection([
+    polygon("[[0,0,5],[4,-2,5],[8,0,5]],[[3,1],[5,1],[4,3],[3,1]]"),
+    multi("[[[0.0,0,7],[0,5,7],[4,8,7]]],[[[4.00,8],[8,5],[8e0,0]]],[[[20,0],[21,0],[21,1]]]"),
+  ])
+  with_tool(() => check_run("", [Entry { name: "Hill", given: hill }], 1, [
+    `Feature 1 (name "Hill", line 2) needs redrawing:`,
+    "  ring 4 and earlier open rings may be pieces of one boundary, meeting at [4, 8]",
+    "1 feature: 0 repaired, 0 needed no repair, 1 reported and left as is",
+  ]))
+}
+
+test "two halves, and pieces that make no loop, are closed one by one" with scenarios {
+  entries = [
+    Entry {
+      name: "Halves",
+      given: polygon("[[0,0],[4,0],[4,4]],[[4,4],[0,4],[0,0]]"),
+      repaired: multi("[[[0,0],[4,0],[4,4],[0,0]]],[[[4,4],[0,4],[0,0],[4,4]]]"),
+    },
+    Entry {
+      name: "Corners",
+      given: polygon("{three_corners},[[0,2],[0,0],[2,0],[0,2]]"),
+      repaired: multi(
+        "[[[2,0],[4,0],[4,2],[2,0]]],[[[4,2],[4,4],[2,4],[4,2]]],"
+          + "[[[2,4],[0,4],[0,2],[2,4]]],[[[0,2],[0,0],[2,0],[0,2]]]"
+      ),
+    },
+  ]
+  with_tool(() => check_run("", entries, 0, [
+    "2 features: 2 repaired, 0 needed no repair, 0 reported and left as is",
+  ]))
+}
