@@ -3,6 +3,7 @@ part proofs/survey
 
 import ./bounds
 import ./nesting
+import ./pieces
 import ./plane { Point, never_cut }
 import ./relation { Relation }
 import ./ring { Place, Ring }
@@ -36,6 +37,11 @@ pub fn survey(take outlines: List<List<Point>>) -> Survey {
       layout.containers,
       (old outlines).map(points => plane.ring_area(plane.values(points)).abs()),
     )
+  }
+
+  // There's a fault if open rings join in a loop, in any order or direction, among any others.
+  claim if result is :sound(_) {
+    every places: List<Point> { not pieces.join_in_loop(old outlines, places) }
   }
 
   claim result is not :faulty([])

@@ -72,11 +72,27 @@ def filled_rings(rings):
     return faults
 
 
+def boundary_in_pieces(rings):
+    """Tries every way back from each ring's last point to its first, by the ends of earlier rings."""
+    def leads_back(path, steps):
+        return any(len(path) >= 3 if end == path[0] else end not in path and leads_back(path + [end], steps)
+                   for start, end in steps if start == path[-1])
+
+    steps = set()
+    for number, (first, *_, last) in enumerate(rings, 1):
+        if first != last and leads_back([first, last], steps):
+            return [Fault(f"ring {number} and earlier open rings may be pieces of one boundary, meeting",
+                          [], [first])]
+        seen["two halves"] += first != last and (first, last) in steps
+        steps |= {(first, last), (last, first)}
+    return []
+
+
 def find_faults(rings):
     numbered = list(enumerate(rings, 1))
     faults = [ring_fault(*ring) for ring in numbered]
     faults += [pair_fault(*first, *second) for first, second in itertools.combinations(numbered, 2)]
-    return [fault for fault in faults if fault] or filled_rings(rings)
+    return [fault for fault in faults if fault] or filled_rings(rings) or boundary_in_pieces(rings)
 
 
 def repair(rings):
@@ -170,6 +186,15 @@ def district():
         rings.remove(rng.choice(rings))
     rings += rng.choice([[], [], [((0, 0), (9, 0), (9, 9), (0, 9))], [random_ring(grid=9)]])
     return rng.sample(rings, len(rings))
+
+
+def mosaic():
+    """Returns triangles that tile a block, mostly open along some side, and perhaps another ring."""
+    tiles = [rng.sample([(x, y), (x + 1, y + 1), corner], 3)
+             for x in (1, 2, 3) for y in (1, 2) for corner in [(x + 1, y), (x, y + 1)]]
+    rings = [tuple(tile + tile[:rng.random() < 0.1]) for tile in tiles]
+    rings += rng.choice([[], [], [], [((1, 1), (4, 1), (4, 3), (1, 3))], [random_ring(grid=9)]])
+    return rng.sample(rings, len(rings) - rng.randint(0, 2))
 
 
 # Each keeps the grid's shapes and directions. The last ones are beyond floats, and beyond 64 bits.
@@ -297,6 +322,7 @@ zones = [[random_ring() for _ in range(rng.randint(1, 4))] for _ in range(2000)]
 zones += [crowd() for _ in range(60)]
 zones += [pinched_pair() for _ in range(300)]
 zones += [district() for _ in range(200)]
+zones += [mosaic() for _ in range(200)]
 zones += [[PROPELLER], [with_more_corners(PROPELLER)]]
 given, expected, reports = [], [], []
 line_number = 2
@@ -356,6 +382,7 @@ assert len(reports) > 100 and all(seen[kind] > 10 for kind in [
     ("pinched", True, True), ("pinched", True, False), ("pinched", False, False),
     "cuts at one place", "cuts that round to one place",
     *itertools.product(["filled at depth"], [0, 1, 2]),
+    ("ring N and earlier open rings may be pieces of one boundary, meeting", "at a corner"), "two halves",
     ("ring N encloses no area", "elsewhere"),
     ("rings N and N enclose the same area", "elsewhere"),
     ("ring N doubles back on itself", "at a corner"),
