@@ -24,6 +24,8 @@
 12. A map or a report that's saved into a folder has just the bytes that would have been printed
     without the option.
 13. No other file in that folder is changed, and nothing else is left there.
+14. A feature is never rewritten if the edges that would close its open rings join end to end in a loop
+    through three or more different places. Ends meet if their x and y are equal, whatever their altitudes.
 
 ## Other rules
 - The map is UTF-8 JSON of under 1 GiB: a FeatureCollection, a Feature or a bare geometry.
@@ -39,6 +41,9 @@
 - A boundary, a hole or an island is filled if the rings directly inside it cover all of its area, and
   not if any sliver remains. Each gets a line in the report, in ring order, even if the feature has
   other ground or was already nested that way. It's only looked for in a feature with no other fault.
+- A loop of pieces gets one line in the report, for the first ring that completes one, with that ring's
+  first point. It's only reported in a feature with no other fault, counting a filled ring as one.
+- Such a loop passes no place twice, so two pairs of halves that share an end don't make one.
 - A ring is nested only among its own feature's rings, so a park that's a feature of its own isn't cut
   out of the zone around it.
 - A ring is closed if its first and last points have equal numbers, altitude included, however they're

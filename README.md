@@ -5,7 +5,8 @@ which, and rebuilds each feature's polygons. A ring inside an odd number of its 
 becomes a hole. Boundaries run counterclockwise and holes clockwise, as RFC 7946 asks. Coordinates
 keep their digits, and everything but a repaired polygon's `coordinates` and `type` is copied byte
 for byte. A feature is reported and left as it was if its rings cross, if one is filled completely
-by the rings inside it, or if a polygon's point has more than four numbers.
+by the rings inside it, if its open rings may be pieces of one boundary, or if a polygon's point has
+more than four numbers.
 
 ## Running it
 
@@ -35,6 +36,11 @@ killed while it's saving may leave a hidden `.NAME.….saving~` file, which the 
 **Don't point `>` or `>>` at the map or the report.** The command doesn't check where the shell sends
 its output. `> MAP` empties the contractor's file, `>> MAP` adds to it, and `--report F > F` loses
 the repaired map.
+
+Pieces of a boundary are never joined. They're reported if the edges that would close them join end to
+end in a loop through three or more different places. **Two halves, and pieces that make no such loop,
+are closed one by one.** So if a piece is missing, or two ends miss by a digit, the ground between the
+pieces is still lost.
 
 The plane is flat, so a zone across the antimeridian must be split there first.
 
@@ -84,6 +90,8 @@ The proofs are about runs that don't panic. The rules below also rely on four jo
   tested. So is accepting a good zone.
 - **A zone is left for redrawing if a ring is filled completely,** which is when the areas of the rings
   directly inside it add up to its own. Accepting a ring that keeps a sliver is only tested.
+- **A zone is left for redrawing if its open rings join in a loop** through three or more different
+  places, in any order and direction. Which ring is named, and accepting other open rings, are only tested.
 - **A feature is left as unreadable if its polygon has a point of more than four numbers,** under any
   brackets and in any member of a collection. Accepting two to four is only tested.
 - **Each ring of a repaired zone is written exactly once.** It keeps every point's text but for white

@@ -70,6 +70,34 @@ test "a ring isn't filled if the thinnest sliver remains" {
     == "1 feature: 1 repaired, 0 needed no repair, 0 reported and left as is"
 }
 
+// Three pieces whose ends make a triangle, if `end` is [0,0].
+fn three_pieces(end: Str) -> Text {
+  "[[0,0],[4,-2],[8,0]],[[8,0],[8,5],[4,8]],[[4,8],[0,5],{end}]"
+}
+
+test "only the first ring that completes a loop of pieces has a line" {
+  second_loop = "[[8,0],[12,-2],[16,0]],[[16,0],[16,5],[12,8]],[[12,8],[9,5],[8,0]]"
+  expect faults_of(polygon("{three_pieces("[0,0]")},{second_loop}"))
+    == ["ring 3 and earlier open rings may be pieces of one boundary, meeting at [4, 8]"]
+}
+
+test "pieces aren't looked for beside another fault" {
+  (more, fault) = each(
+    ("[[20,0],[21,1]]", "ring 4 encloses no area"),
+    ("[[0,0],[4,-2],[8,0],[8,5],[4,8],[0,5],[0,0]],[[0,0],[8,0],[4,8],[0,0]]", filled(4)),
+  )
+  expect faults_of(polygon("{three_pieces("[0,0]")},{more}")) == [fault]
+}
+
+test "ends that just miss, that differ only in altitude, or that pair off make no loop" {
+  rings = each(
+    three_pieces("[0,1e-30]"),
+    "[[0,0,1],[2,0],[2,1],[0,0,2]],[[0,0,2],[1,2],[0,2],[0,0,3]],[[0,0,3],[-2,1],[-2,0],[0,0,1]]",
+    "[[0,0],[1,1],[2,0]],[[2,0],[3,1],[4,0]],[[4,0],[3,-1],[2,0]],[[2,0],[1,-1],[0,0]]",
+  )
+  expect report_on(rings) == "1 feature: 1 repaired, 0 needed no repair, 0 reported and left as is"
+}
+
 // A saw whose edges cross the top of a box this many times.
 fn saw_over_box(crossings: Size) -> Text {
   saw = List.filled_by(crossings + 1, x => "[{x},{x % 2 * 2}]").join(",")

@@ -116,6 +116,8 @@ fn describe(fault: Fault, places: Places) -> Text {
     :crossing(a, b, spots) => "ring {a + 1} crosses ring {b + 1} at {list(spots, places)}"
     :same_area(a, b) => "rings {a + 1} and {b + 1} enclose the same area"
     :filled(at) => "ring {at + 1} is filled completely by the rings inside it"
+    :in_pieces(at, point) => "ring {at + 1} and earlier open rings may be pieces of one boundary, "
+      + "meeting at {write_point(point, places)}"
   }
 }
 

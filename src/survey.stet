@@ -16,6 +16,7 @@ pub type Fault =
   | crossing(Size, Size, List<Place>)
   | same_area(Size, Size)
   | filled(Size)
+  | in_pieces(Size, Point)
 
 // Both lists have an item for each ring. `containers` holds all the rings that it's inside.
 pub data Layout { is_counterclockwise: List<Bool>, containers: List<List<Size>> }
@@ -52,6 +53,7 @@ pub fn survey(take outlines: List<List<Point>>) -> Survey {
   }
 
   var containers = List.filled(outlines.size, List<Size>()), faults = List<Fault>()
+  loop_of_pieces = pieces.find_loop(outlines)
   shapes = trace_shapes(outlines, edit faults)
   spec is_traced = faults.is_empty()
   extents = shapes.map(shape => shape.ring.extent())
@@ -75,6 +77,7 @@ pub fn survey(take outlines: List<List<Point>>) -> Survey {
   if not faults.is_empty() { return :faulty(faults) }
   filled = nesting.find_filled(containers, shapes.map(shape => shape.ring.doubled_area.abs()))
   if not filled.is_empty() { return :faulty(filled.map(at => Fault.filled(at))) }
+  if loop_of_pieces is some((at, place)) { return :faulty([:in_pieces(at, place)]) }
   proof no_outlines_cut(old outlines, shapes, extents)
   :sound(Layout {
     is_counterclockwise: shapes.map(shape => shape.ring.is_counterclockwise()),

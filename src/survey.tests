@@ -120,6 +120,7 @@ fn are_on_both(places: [Place], first: [Spot], second: [Spot]) -> Bool {
 fn is_located(fault: Fault, drawings: [List<Spot>]) -> Bool {
   match fault {
     :no_area(_) | :same_area(_, _) | :filled(_) => true
+    :in_pieces(at, place) => spot_at(place) == drawings[at][0]
     :crosses_itself(at, places) | :doubles_back(at, places) =>
       are_on_both(places, drawings[at], drawings[at])
     :crossing(first, second, places) => are_on_both(places, drawings[first], drawings[second])

@@ -51,6 +51,12 @@ maps, report = run("a district that many blocks fill", [blocks + [district]], ex
 assert maps == [[blocks + [district]]]
 assert report.splitlines()[1:-1] == ["  ring 22501 is filled completely by the rings inside it"]
 
+outline = closed(circle(1, 200_000, places=14))
+pieces = [outline[at:at + 3] for at in range(0, 200_000, 2)]
+rng.shuffle(pieces)
+maps, report = run("a boundary in many pieces", [pieces], exit_code=1)
+assert maps == [[pieces]] and "ring 100000 and earlier open rings may be pieces" in report
+
 zone = circle(1, 100_000, places=25)
 half = zone[:50_000]
 assert run("a long shared boundary, in many digits", [[half, zone]])[0] \
