@@ -43,6 +43,13 @@ for option in --out --report; do
   done
 done
 
+mkdir wards
+cat open | expect_exit 2 "$PROGRAM" /dev/stdin --out wards/
+expect_text err 'the map has no file name, so name a file and not a folder'
+cat open | expect_exit 0 "$PROGRAM" /dev/stdin --out wards/ward3.geojson
+cmp expected wards/ward3.geojson
+test "$(ls -A wards)" = ward3.geojson
+
 expect_exit 2 "$PROGRAM" missing
 expect_text err 'no such file or folder'
 
