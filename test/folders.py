@@ -1,5 +1,6 @@
 #!/usr/bin/env python3
 """Saves into real folders, with links and odd names, and checks every file after each run."""
+import itertools
 import os
 import subprocess
 import tempfile
@@ -23,7 +24,7 @@ def snapshot(top):
     return {os.path.relpath(path, f"{top}/here"): contents(path) for path in paths}
 
 
-def run(setup, arguments):
+def run(setup, arguments, redirection=""):
     """Returns the exit code, standard error, and what's now at each name that changed."""
     with tempfile.TemporaryDirectory(dir=".") as top:
         for name in ["here/in/ward", "here/fixed/other", "far/away"]:
@@ -32,20 +33,20 @@ def run(setup, arguments):
                 file.write(MAP)
         subprocess.run(setup, shell=True, check=True, cwd=f"{top}/here")
         before = snapshot(top)
-        done = subprocess.run([os.environ["PROGRAM"], *arguments.split()],
-                              cwd=f"{top}/here", capture_output=True, timeout=60)
+        done = subprocess.run(["sh", "-c", f'exec "$PROGRAM" "$@" {redirection}', "sh", *arguments.split()],
+                              input=MAP, cwd=f"{top}/here", capture_output=True, timeout=60)
         after = snapshot(top)
     changes = {name: after.get(name) for name, _ in before.items() ^ after.items()}
     return done.returncode, done.stderr, changes
 
 
-def expect_saved(setup, arguments, files):
-    outcome = run(setup, arguments)
+def expect_saved(setup, arguments, files, redirection=""):
+    outcome = run(setup, arguments, redirection)
     assert outcome == (0, REPORT, files), (setup, arguments, outcome)
 
 
-def expect_refused(setup, arguments, exit_code, message):
-    code, stderr, changes = run(setup, arguments)
+def expect_refused(setup, arguments, exit_code, message, redirection=""):
+    code, stderr, changes = run(setup, arguments, redirection)
     assert (code, changes) == (exit_code, {}), (setup, arguments, code, changes, stderr)
     assert stderr.decode().splitlines()[-1].startswith(f"ringfix: {message}"), stderr
 
@@ -89,3 +90,11 @@ for setup, arguments in [("ln -s in link", "in/ward -o link"),
                          ("ln -s ../fixed/other in/other", "in/other -o fixed"),
                          ("ln -s ../../far/away in/latest", "in/latest -o in")]:
     expect_refused(setup, arguments, 2, "--out would overwrite the original")
+
+# A descriptor's name is no ward's, so its map is only saved under names that the options spell out.
+for stream, redirection in itertools.product(
+        ["/dev/stdin", "/dev/fd/0", "/dev/fd/7", "/proc/self/fd/7"], ["7<&0", "<in/ward 7<&0"]):
+    expect_saved("", stream, {}, redirection)
+    expect_saved("", f"{stream} -o fixed/map -r todo", {"fixed/map": FIXED, "todo": REPORT}, redirection)
+    for options in ["-o fixed", "-r fixed/", "-o link -r todo", "-o map -r link", "-o . -r ."]:
+        expect_refused(link, f"{stream} {options}", 2, "the map has no file name", redirection)
