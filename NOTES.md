@@ -78,6 +78,8 @@
   replaced. No folder is made, so a name that doesn't exist is a file's.
 - The run exits with 2 if that name in the folder is the original map or a link to it, or is the file
   that the other option names. It exits with 3 if it's a folder, any other link or a pipe, or is too long.
+- If MAP is typed as `/dev/stdin`, or begins with `/dev/fd/` or `/proc/self/fd/`, and either option names
+  a folder, the run exits with 2 and saves nothing, even if a file and not a pipe is behind that name.
 - A report that has been saved stays, even if the map then can't be written or would overwrite it.
 - Only `--out` and `--report` are checked, and not where the shell sends the command's output.
 - For `--overlaps`, a zone is a feature that has a ring, and was repaired or needed no repair. All the

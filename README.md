@@ -33,6 +33,9 @@ The slash is optional. But no folder is made, so without it a mistyped folder be
 The run fails if the name in the folder is the original map, a folder or a symbolic link. A run that's
 killed while it's saving may leave a hidden `.NAME.….saving~` file, which the next save of NAME removes.
 
+A map that's piped in, as `/dev/stdin`, `/dev/fd/N` or `/proc/self/fd/N`, has no file name. It can be
+printed or saved to a named file, but the run exits with 2 if either option names a folder.
+
 **Don't point `>` or `>>` at the map or the report.** The command doesn't check where the shell sends
 its output. `> MAP` empties the contractor's file, `>> MAP` adds to it, and `--report F > F` loses
 the repaired map.

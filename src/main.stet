@@ -55,6 +55,10 @@ fn destination(option: cli.File?, map: Path, suffix: Str, what: Str) -> Path? {
   found = io.stat(named) catch e { fail Failure.bad_input("{e}") }
   if found?.kind is not some(:folder) { return named }
 
+  if is_descriptor(map.display()) {
+    fail Failure.bad_input("the map has no file name, so name a file and not a folder")
+  }
+
   name = map.name() else fail Failure.bad_input("{io.error(map, :is_folder)}")
 
   // A save to a path from `inside` refuses a link, which could lead to another ward's file.
@@ -63,6 +67,11 @@ fn destination(option: cli.File?, map: Path, suffix: Str, what: Str) -> Path? {
   // A name that can't even be looked up, such as one that's too long, can't be written.
   _ = io.stat(file) catch e { fail write_failure(what, e) }
   file
+}
+
+// Every ward that's piped in has the same few names.
+fn is_descriptor(map: Str) -> Bool {
+  map == "/dev/stdin" or map.starts_with("/dev/fd/") or map.starts_with("/proc/self/fd/")
 }
 
 // True if `output` is where `option` says to save, by what the system said is at that path.

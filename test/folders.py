@@ -61,7 +61,8 @@ expect_saved(link, "link/away --out .", {"away": FIXED})
 # The name is the one that was typed.
 expect_saved("ln -s ../../far/away in/latest", "in/latest -o fixed -r in",
              {"fixed/latest": FIXED, "in/latest.txt": REPORT})
-for name in [".hidden", "-ward", "ward.txt", "a\\..\\{b}", "Süd", os.fsdecode(b"S\xfcd"), "w" * 251]:
+for name in [".hidden", "-ward", "ward.txt", "stdin", "63", "a\\..\\{b}", "Süd",
+             os.fsdecode(b"S\xfcd"), "w" * 251]:
     expect_saved(f"cp in/ward 'in/{name}'", f"in/{name} -o fixed -r fixed",
                  {f"fixed/{name}": FIXED, f"fixed/{name}.txt": REPORT})
 
