@@ -108,6 +108,16 @@ test "a file that isn't a map is refused" with scenarios {
   })
 }
 
+test "a delivery that's cut short is named, and its old map stays" with scenarios {
+  with_tool(() => {
+    write_file("in/ward3.geojson", elm_ward()[..150])
+    write_file("fixed/ward3.geojson", "last week's map")
+    expect run_command("in/ward3.geojson --out fixed")
+      == refusal(`"in/ward3.geojson": the map must be JSON, but ends too soon`)
+    expect read_file("fixed/ward3.geojson") == "last week's map"
+  })
+}
+
 test "the map and the report can be saved, and a second repair changes nothing" with scenarios {
   summary = "{report.lines()[2]}\n"
   with_tool(() => {
