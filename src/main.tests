@@ -118,6 +118,19 @@ test "a delivery that's cut short is named, and its old map stays" with scenario
   })
 }
 
+test "any refused map is named as a missing one is" (at: u16, damage: List<u8>) with scenarios {
+  name = each("x", "./in/ward3.geojson", "a \"b\"\t\\ü")
+  cut = Int(at) % zones.size
+  contents = each(damage, zones[..cut] + damage, zones[..cut] + damage + zones[cut + 1..])
+  with_tool(() => {
+    named = run_command("'{name}'").stderr.strip_suffix("no such file or folder\n")
+      else panic("it's missing")
+    write_file(name, contents)
+    outcome = run_command("'{name}'")
+    expect outcome.exit_code <= 1 or (outcome.exit_code == 2 and outcome.stderr.starts_with(named))
+  })
+}
+
 test "the map and the report can be saved, and a second repair changes nothing" with scenarios {
   summary = "{report.lines()[2]}\n"
   with_tool(() => {
