@@ -28,7 +28,8 @@
     through three or more different places. Ends meet if their x and y are equal, whatever their altitudes.
 
 ## Other rules
-- The map is UTF-8 JSON of under 1 GiB: a FeatureCollection, a Feature or a bare geometry.
+- The map is UTF-8 JSON of under 1 GiB: a FeatureCollection, a Feature or a bare geometry. The refusal
+  of any other file begins with MAP, in quotes.
 - Coordinates are points on a flat plane, with no tolerance and no wrapping at the antimeridian.
   Altitudes are kept, and play no part in nesting.
 - Touching isn't crossing. Rings may share points or stretches of boundary, and a ring may touch

@@ -39,10 +39,12 @@ fn read_and_fix(map: Path, finds_overlaps: Bool) -> Fixed {
   }
 
   fixer.fix(io.read_text(map), finds_overlaps) catch e {
+    name: LogLine = "{map}"  // This quotes it just as an `io.Error` does.
     fail Failure.bad_input(match e {
       io.Error(problem) => "{problem}"
-      json.Error(problem) => "the map {problem.reason}"
-      geojson.NotGeoJson(_) => "the map must be a GeoJSON FeatureCollection, Feature or geometry"
+      json.Error(problem) => "{name}: the map {problem.reason}"
+      geojson.NotGeoJson(_) =>
+        "{name}: the map must be a GeoJSON FeatureCollection, Feature or geometry"
     })
   }
 }

@@ -101,10 +101,10 @@ test "a file that isn't a map is refused" with scenarios {
     expect run_command("x") == refusal(`"x": no such file or folder`)
     write_file("x", "[1,\n 2,]")
     expect run_command("x")
-      == refusal("the map must be JSON, but has a syntax error at line 2, column 4")
+      == refusal(`"x": the map must be JSON, but has a syntax error at line 2, column 4`)
     write_file("x", "[]")
     expect run_command("x")
-      == refusal("the map must be a GeoJSON FeatureCollection, Feature or geometry")
+      == refusal(`"x": the map must be a GeoJSON FeatureCollection, Feature or geometry`)
   })
 }
 
@@ -224,7 +224,7 @@ test "a corrected delivery replaces the first, and its report can share the fold
 
     expect read_file("fixed/{name}.txt") == printed.stderr
     expect run_command("'fixed/{name}.txt'")
-      == refusal("the map must be JSON, but has a syntax error at byte 0")
+      == refusal("\"fixed/{name}.txt\": the map must be JSON, but has a syntax error at byte 0")
     expect files_in("fixed") == ["fixed/{name}", "fixed/{name}.txt"]
   })
 }
