@@ -150,6 +150,20 @@ test "the original map is never overwritten" with scenarios {
   })
 }
 
+test "a killed run's hidden file can be printed, but isn't lost to a save" with scenarios {
+  hidden = "fixed/.w.af63ea4c86020456.saving~"
+  with_tool(() => {
+    write_file(hidden, map_of([("Elm", polygon("[[0,0],[8.50,0],[8.50,8],[0,8]]"))]))
+    expect run_command("{hidden} --out fixed/w")
+      == refusal("a save could remove the original map, which is another save's hidden file")
+    expect files_in("fixed") == [hidden]
+    expect run_command(hidden) == CommandResult {
+      stdout: map_of([("Elm", polygon("[[0,0],[8.50,0],[8.50,8],[0,8],[0,0]]"))]),
+      stderr: "1 feature: 1 repaired, 0 needed no repair, 0 reported and left as is\n",
+    }
+  })
+}
+
 test "the map never overwrites the report" with scenarios {
   with_tool(() => {
     for _ in 0..2 {
