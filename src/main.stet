@@ -1,5 +1,6 @@
 // ringfix MAP [--out PATH] [--report PATH] [--overlaps]
 import cli
+import file_trees
 import io
 import json
 import system
@@ -103,6 +104,10 @@ fn refuse_same_file(first: Path?, second: Path?, message: Str) {
   if is_same { fail Failure.bad_input(message) }
 }
 
+fn is_unfinished_save(real_path: Str) -> Bool {
+  real_path.cut_last('/').1 is some(name) and file_trees.is_unfinished(name)
+}
+
 fn write(file: Path?, contents: [u8], what: Str) {
   claim never uses files except [io.save_or_print]
   claim before io.save_or_print(path, _) { identical(path, file) }
@@ -129,6 +134,17 @@ fn run(options: Options) -> u8 {
         identical(first, options.map.path()) and identical(second, file)
       }
     }
+  }
+
+  // A save removes hidden files that killed runs left, so MAP mustn't lead to one.
+  claim before write(output, _, _) {
+    output is none
+      or (any io.real_path(path) returned real {
+        identical(path, options.map.path()) and not is_unfinished_save(real)
+      })
+      or any io.real_path(path) failed io.Error { reason: :missing, .. } {
+        identical(path, options.map.path())
+      }
   }
 
   // Even a run that fails writes nothing but the map and the report, each to its own destination.

@@ -99,3 +99,22 @@ for stream, redirection in itertools.product(
     expect_saved("", f"{stream} -o fixed/map -r todo", {"fixed/map": FIXED, "todo": REPORT}, redirection)
     for options in ["-o fixed", "-r fixed/", "-o link -r todo", "-o map -r link", "-o . -r ."]:
         expect_refused(link, f"{stream} {options}", 2, "the map has no file name", redirection)
+
+
+def hidden(name, number=""):
+    """The file that a save of this name writes first. It has a number if another save is running."""
+    fnv = 0xcbf29ce484222325
+    for byte in os.fsencode(name):
+        fnv = (fnv ^ byte) * 0x100000001b3 % 2**64
+    return f".{name}.{fnv:016x}{number}.saving~"
+
+
+# However MAP leads to such a file, and however an option leads to its name, it isn't lost.
+for file, options in itertools.product(
+        [f"fixed/{hidden(name, number)}" for name in ["w", "w.txt"] for number in ["", "-2"]],
+        ["-o fixed/w", "-r fixed/w.txt", "-o fixed", "-r fixed", "-o latest", "-o fixed/w -r todo"]):
+    setup = f"cp in/ward {file}; ln -s ../{file} in/w; ln -s in/w w; ln -s fixed link; ln -s fixed/w latest"
+    for original in [file, file.replace("fixed", "link"), "in/w", "w", "/dev/stdin"]:
+        is_nameless = original == "/dev/stdin" and options.endswith(" fixed")
+        message = "the map has no file name" if is_nameless else "a save could remove the original map"
+        expect_refused(setup, f"{original} {options}", 2, message, f"<{file}")
