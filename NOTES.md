@@ -13,7 +13,7 @@
    ring directly around it. Every other ring is the boundary of a polygon.
 4. In a repaired zone every ring is closed, boundaries run counterclockwise and holes run clockwise.
 5. A zone with crossing rings is reported and left as it was, however slight the crossing.
-6. The contractor's file is never overwritten.
+6. No save overwrites or removes the file that MAP names.
 7. Each feature that's reported is copied byte for byte, the others are still repaired, and the run
    exits with 1.
 8. No feature that's counted as repaired, or as needing no repair, has a ring that the rings inside it
@@ -81,6 +81,8 @@
   that the other option names. It exits with 3 if it's a folder, any other link or a pipe, or is too long.
 - If MAP is typed as `/dev/stdin`, or begins with `/dev/fd/` or `/proc/self/fd/`, and either option names
   a folder, the run exits with 2 and saves nothing, even if a file and not a pipe is behind that name.
+- If MAP is a save's hidden file, or leads to one by a link or a descriptor, a run with either option
+  exits with 2 and changes nothing. Such a map can still be printed.
 - A report that has been saved stays, even if the map then can't be written or would overwrite it.
 - Only `--out` and `--report` are checked, and not where the shell sends the command's output.
 - For `--overlaps`, a zone is a feature that has a ring, and was repaired or needed no repair. All the

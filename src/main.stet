@@ -104,6 +104,20 @@ fn refuse_same_file(first: Path?, second: Path?, message: Str) {
   if is_same { fail Failure.bad_input(message) }
 }
 
+// A save removes what a killed save of the same name left, whatever link leads to it.
+fn refuse_unfinished_save(map: Path) {
+  real_path = io.real_path(map) catch e {
+    if e.reason is :missing { return }  // A pipe has no path, so there's nothing to remove.
+    fail Failure.bad_input("{e}")
+  }
+
+  if is_unfinished_save(real_path) {
+    fail Failure.bad_input(
+      "a save could remove the original map, which is another save's hidden file"
+    )
+  }
+}
+
 fn is_unfinished_save(real_path: Str) -> Bool {
   real_path.cut_last('/').1 is some(name) and file_trees.is_unfinished(name)
 }
@@ -136,7 +150,7 @@ fn run(options: Options) -> u8 {
     }
   }
 
-  // A save removes hidden files that killed runs left, so MAP mustn't lead to one.
+  // Nor is one written if the original map is a save's hidden file.
   claim before write(output, _, _) {
     output is none
       or (any io.real_path(path) returned real {
@@ -185,6 +199,7 @@ fn run(options: Options) -> u8 {
   refuse_same_file(original, map_file, "--out would overwrite the original map")
   refuse_same_file(original, report_file, "--report would overwrite the original map")
   refuse_same_file(map_file, report_file, outputs_clash)
+  if map_file is not none or report_file is not none { refuse_unfinished_save(original) }
   fixed = read_and_fix(original, options.overlaps)
   report = "{fixed.report.text()}\n"
 

@@ -115,6 +115,9 @@ for file, options in itertools.product(
         ["-o fixed/w", "-r fixed/w.txt", "-o fixed", "-r fixed", "-o latest", "-o fixed/w -r todo"]):
     setup = f"cp in/ward {file}; ln -s ../{file} in/w; ln -s in/w w; ln -s fixed link; ln -s fixed/w latest"
     for original in [file, file.replace("fixed", "link"), "in/w", "w", "/dev/stdin"]:
-        is_nameless = original == "/dev/stdin" and options.endswith(" fixed")
-        message = "the map has no file name" if is_nameless else "a save could remove the original map"
+        message = "a save could remove the original map"
+        if original == "/dev/stdin" and options.endswith(" fixed"):
+            message = "the map has no file name"
+        elif original.endswith("~") and options == "-o fixed":
+            message = "--out would overwrite the original map"
         expect_refused(setup, f"{original} {options}", 2, message, f"<{file}")
