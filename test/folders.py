@@ -88,6 +88,8 @@ for options, what, file, saved in [(["-o", "--out"], "map", "fixed/ward", FIXED)
             expect_refused(f"{make} {file}", arguments, 3, f"couldn't write the {what}")
 
 for setup, arguments in [("ln -s in link", "in/ward -o link"),
+                         ("ln -s ../in/ward fixed/ward", "in/ward -o fixed -r in"),
+                         ("ln -s ../in/ward fixed/ward", "in/ward -o fixed -r ."),
                          ("ln -s ../fixed/other in/other", "in/other -o fixed"),
                          ("ln -s ../../far/away in/latest", "in/latest -o in")]:
     expect_refused(setup, arguments, 2, "--out would overwrite the original")
