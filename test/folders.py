@@ -87,6 +87,19 @@ for options, what, file, saved in [(["-o", "--out"], "map", "fixed/ward", FIXED)
         for make in ["mkdir", "mkfifo"]:
             expect_refused(f"{make} {file}", arguments, 3, f"couldn't write the {what}")
 
+# A link in one option's folder gets the same refusal whatever the other names, in either spelling.
+for out, report, other in itertools.product(["-o", "--out"], ["-r", "--report"],
+                                            ["in", ".", "..", "fixed", "../far", "in/new"]):
+    setup = "mkdir in/may; mv in/ward in/may; ln -s ../in/may/ward fixed/latest"
+    for option, file, options in [("--out", "ward", f"{out} fixed {report} {other}"),
+                                  ("--report", "ward.txt", f"{out} {other} {report} fixed")]:
+        for target in ["../in/may/ward", '"$PWD/in/may/ward"', "latest"]:
+            expect_refused(f"{setup}; ln -s {target} fixed/{file}", f"in/may/ward {options}",
+                           2, f"{option} would overwrite the original")
+    for target in ["other", "../../far/away", "../in/missing"]:
+        expect_refused(f"{setup}; ln -s {target} fixed/ward.txt",
+                       f"in/may/ward {out} {other} {report} fixed", 3, "couldn't write the report")
+
 for setup, arguments in [("ln -s in link", "in/ward -o link"),
                          ("ln -s ../in/ward fixed/ward", "in/ward -o fixed -r in"),
                          ("ln -s ../in/ward fixed/ward", "in/ward -o fixed -r ."),
