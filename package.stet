@@ -2,8 +2,9 @@ stet 55 sha384:26ddffcae810c9e652173bd82c143449b901fbec22662ef3d37be99e9c436ea6b
 
 // All that this program may access. If its code needs more, stet check says what to add.
 limits src/main.stet
-  // This lets it see that a link in an output folder leads to the original map.
-  may read $--out including $1, $-o including $1, $--report including $1, $-r including $1
+  // This lets it see that a link in an output folder leads to the original map, even if that's in
+  // the other option's folder.
+  may read ($--out or $-o) including ($1 or $--report or $-r), ($--report or $-r) including ($1 or $--out or $-o)
   // With just the two options here, `--out .` would deny a MAP or a --report that's reached by a
   // link out of that folder. The claims on `run` keep MAP from being written.
   may edit args
