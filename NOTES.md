@@ -26,6 +26,7 @@
 13. No other file in that folder is changed, and nothing else is left there.
 14. A feature is never rewritten if the edges that would close its open rings join end to end in a loop
     through three or more different places. Ends meet if their x and y are equal, whatever their altitudes.
+15. The program is allowed to write only what `--out` and `--report` name.
 
 ## Other rules
 - The map is UTF-8 JSON of under 1 GiB: a FeatureCollection, a Feature or a bare geometry. The refusal
@@ -83,6 +84,7 @@
   a folder, the run exits with 2 and saves nothing, even if a file and not a pipe is behind that name.
 - If MAP is a save's hidden file, or leads to one by a link or a descriptor, a run with either option
   exits with 2 and changes nothing. Such a map can still be printed.
+- A path on the command line that leaves a named folder by a link exits with 2, and changes nothing.
 - A report that has been saved stays, even if the map then can't be written or would overwrite it.
 - Only `--out` and `--report` are checked, and not where the shell sends the command's output.
 - For `--overlaps`, a zone is a feature that has a ring, and was repaired or needed no repair. All the

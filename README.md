@@ -33,6 +33,10 @@ The slash is optional. But no folder is made, so without it a mistyped folder be
 The run fails if the name in the folder is the original map, a folder or a symbolic link. A run that's
 killed while it's saving may leave a hidden `.NAME.….saving~` file, which the next save of NAME removes.
 
+If MAP or an option's path leaves a folder that either option names by a symbolic link, the run exits
+with 2 and "access is denied", and changes nothing. So if `link` leads out of the current folder,
+`ringfix link/ward3.geojson --out .` is refused. Type the path that the link leads to instead.
+
 A map that's piped in, as `/dev/stdin`, `/dev/fd/N` or `/proc/self/fd/N`, has no file name. It can be
 printed or saved to a named file, but the run exits with 2 if either option names a folder.
 
@@ -130,7 +134,7 @@ The proofs are about runs that don't panic. The rules below also rely on four jo
 - The spans that are replaced are in order and don't overlap, and each hole has a boundary directly
   around it. If not, the run panics before it writes anything.
 - An overlap's area is positive, and is no more than either zone's. If not, the run panics likewise.
-- Nothing can be written outside the files and folders that the command line names, counting MAP.
+- Nothing can be written outside the files and folders that `--out` and `--report` name.
 
 ## What's only tested
 - The steps that are named above. Two slow models judge thousands of random rings that often touch

@@ -5,7 +5,5 @@ limits src/main.stet
   // This lets it see that a link in an output folder leads to the original map, even if that's in
   // the other option's folder.
   may read ($--out or $-o) including ($1 or $--report or $-r), ($--report or $-r) including ($1 or $--out or $-o)
-  // With just the two options here, `--out .` would deny a MAP or a --report that's reached by a
-  // link out of that folder. The claims on `run` keep MAP from being written.
-  may edit args
+  may edit $--out, $-o, $--report, $-r
   only src/main may use files

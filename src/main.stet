@@ -67,6 +67,9 @@ fn destination(option: cli.File?, map: Path, suffix: Str, what: Str) -> Path? {
   // A save to a path from `inside` refuses a link, which could lead to another ward's file.
   file = named.inside(name.text() + suffix) else panic("a file's name is still one with a suffix")
 
+  // MAP is denied if a link leads it out of the folder, and that isn't a failure to write.
+  _ = io.stat(map) catch e { fail Failure.bad_input("{e}") }
+
   // A name that can't even be looked up, such as one that's too long, can't be written.
   _ = io.stat(file) catch e { fail write_failure(what, e) }
   file

@@ -51,16 +51,21 @@ def expect_refused(setup, arguments, exit_code, message, redirection=""):
     assert stderr.decode().splitlines()[-1].startswith(f"ringfix: {message}"), stderr
 
 
-# A link that the command line names is followed, even if it's in a folder that's saved into.
+# A link that the command line names is followed, unless it leaves a folder that an option names.
 link = "ln -s ../far link"
 expect_saved(link, "in/ward -o link -r link/", {"../far/ward": FIXED, "../far/ward.txt": REPORT})
-expect_saved(link, "in/ward --out . --report link", {"ward": FIXED, "../far/ward.txt": REPORT})
-expect_saved(link, "in/ward --out=link/map -r.", {"../far/map": FIXED, "ward.txt": REPORT})
-expect_saved(link, "link/away --out .", {"away": FIXED})
+expect_saved(link, "in/ward --out=link/map -rin", {"../far/map": FIXED, "in/ward.txt": REPORT})
+expect_saved(link, "link/away --out fixed", {"fixed/away": FIXED})
+expect_saved("ln -s in link", "link/ward --out . --report link", {"ward": FIXED, "in/ward.txt": REPORT})
+for arguments, path in [("in/ward --out . --report link", "link"), ("in/ward --out=link/map -r.", "link/map"),
+                        ("link/away --out .", "link/away")]:
+    expect_refused(link, arguments, 2, f'"{path}": access is denied')
+for arguments in ["in/latest -o in", "in/latest -o fixed -r in"]:
+    expect_refused("ln -s ../../far/away in/latest", arguments, 2, '"in/latest": access is denied')
 
 # The name is the one that was typed.
-expect_saved("ln -s ../../far/away in/latest", "in/latest -o fixed -r in",
-             {"fixed/latest": FIXED, "in/latest.txt": REPORT})
+expect_saved("ln -s ../../far/away in/latest", "in/latest -o fixed -r fixed",
+             {"fixed/latest": FIXED, "fixed/latest.txt": REPORT})
 for name in [".hidden", "-ward", "ward.txt", "stdin", "63", "a\\..\\{b}", "Süd",
              os.fsdecode(b"S\xfcd"), "w" * 251]:
     expect_saved(f"cp in/ward 'in/{name}'", f"in/{name} -o fixed -r fixed",
@@ -103,8 +108,7 @@ for out, report, other in itertools.product(["-o", "--out"], ["-r", "--report"],
 for setup, arguments in [("ln -s in link", "in/ward -o link"),
                          ("ln -s ../in/ward fixed/ward", "in/ward -o fixed -r in"),
                          ("ln -s ../in/ward fixed/ward", "in/ward -o fixed -r ."),
-                         ("ln -s ../fixed/other in/other", "in/other -o fixed"),
-                         ("ln -s ../../far/away in/latest", "in/latest -o in")]:
+                         ("ln -s ../fixed/other in/other", "in/other -o fixed")]:
     expect_refused(setup, arguments, 2, "--out would overwrite the original")
 
 # A descriptor's name is no ward's, so its map is only saved under names that the options spell out.
