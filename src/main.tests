@@ -354,6 +354,18 @@ test "two wards can be saved into one folder at the same time" with scenarios {
   })
 }
 
+test "a save into a folder removes what two killed saves of that name left" with scenarios {
+  with_tool(() => {
+    write_file("in/w", elm_ward())
+    for number in ["", "-2"] {
+      write_file("fixed/.w.af63ea4c86020456{number}.saving~", "half a map")
+    }
+
+    expect run_command("in/w --out fixed").exit_code == 0
+    expect files_in("fixed") == ["fixed/w"]
+  })
+}
+
 // A feature's name and geometry, and its geometry after the run if that's different.
 data Entry { name: Str, given: Text, repaired: Text? = none }
 
