@@ -366,6 +366,14 @@ test "a save into a folder removes what two killed saves of that name left" with
   })
 }
 
+test "two saves of one name at the same time leave each other's hidden files alone" with scenarios {
+  with_tool(() => {
+    write_file("in/w", elm_ward())
+    write_file("fixed/.w.af63ea4c86020456-3.saving~", "half a map")
+    check_concurrent("in/w -o fixed -r fixed", "in/w -o fixed -r fixed")
+  })
+}
+
 // A feature's name and geometry, and its geometry after the run if that's different.
 data Entry { name: Str, given: Text, repaired: Text? = none }
 

@@ -1,7 +1,9 @@
 #!/usr/bin/env python3
 """Saves into real folders, with links and odd names, and checks every file after each run."""
+import fcntl
 import itertools
 import os
+import struct
 import subprocess
 import tempfile
 
@@ -140,3 +142,23 @@ for file, options in itertools.product(
         elif original.endswith("~") and options == "-o fixed":
             message = "--out would overwrite the original map"
         expect_refused(setup, f"{original} {options}", 2, message, f"<{file}")
+
+# A save into a folder removes all that killed saves of its names left, and nothing that's like it.
+for name in ["w", ".w", "ward3.geojson", os.fsdecode(b"S\xfcd"), "w" * 196]:
+    stale = [hidden(name + suffix, number) for suffix in ["", ".txt"] for number in ["", "-2", "-3", "-70"]]
+    others = [hidden(other, "-2") for other in ["other", f".{name}", f"{name}.2", hidden(name)[1:-8]]]
+    others += [hidden(name, "-copy"), hidden(name, "-"), hidden(name, "-2") + ".bak"]
+    setup = "; ".join([f"cp in/ward in/{name}; cd fixed; touch {' '.join(stale + others)}",
+                       f"ln -s other {hidden(name, '-4')}", f"mkdir {hidden(name, '-5')}",
+                       f"mkfifo {hidden(name, '-6')}"])
+    expect_saved(setup, f"in/{name} -o fixed -r fixed",
+                 {f"fixed/{name}": FIXED, f"fixed/{name}.txt": REPORT, **{f"fixed/{s}": None for s in stale}})
+
+# A running save holds a lock on its file, which stays until the lock is gone.
+with tempfile.TemporaryDirectory(dir=".") as folder, open(f"{folder}/draft", "w") as running:
+    file = f"fixed/{hidden('ward', '-2')}"
+    setup = f"ln {os.path.abspath(running.name)} {file}"
+    fcntl.fcntl(running, fcntl.F_OFD_SETLK, struct.pack("hhqqi4x", fcntl.F_WRLCK, 0, 1 << 62, 1, 0))
+    expect_saved(setup, "in/ward -o fixed", {"fixed/ward": FIXED})
+    running.close()
+    expect_saved(setup, "in/ward -o fixed", {"fixed/ward": FIXED, file: None})
