@@ -1,10 +1,8 @@
 # Notes
 
 ## Open questions about the spec
-- Should a symbolic link be replaced if it has the map's or the report's name in the folder? Saving
-  through it would change another file, so for now it's left alone, and the run fails.
-- Does rule 13 cover a run that's killed, as by Ctrl-C? For now it doesn't. One that's killed while it's
-  saving may leave a hidden temporary file, which the next save of that name removes.
+- Should other spellings of a pipe, such as `/dev//stdin` or `/proc/123/fd/0`, be refused with a folder
+  too? For now they aren't, and are saved under their last part as any MAP is.
 
 ## Rules that must always hold
 1. No point is lost or moved, and each keeps the digits it was written with.
@@ -23,7 +21,8 @@
 11. The map that's written is the same, byte for byte, with or without `--overlaps`.
 12. A map or a report that's saved into a folder has just the bytes that would have been printed
     without the option.
-13. No other file in that folder is changed, and nothing else is left there.
+13. No other file in that folder is changed, and nothing else is left there. This doesn't cover the
+    hidden file that a run may leave if it's killed while saving, as by Ctrl-C, or its later removal.
 14. A feature is never rewritten if the edges that would close its open rings join end to end in a loop
     through three or more different places. Ends meet if their x and y are equal, whatever their altitudes.
 15. The program is allowed to write only what `--out` and `--report` name.
@@ -80,6 +79,11 @@
   replaced. No folder is made, so a name that doesn't exist is a file's.
 - The run exits with 2 if that name in the folder is the original map or a link to it, or is the file
   that the other option names. It exits with 3 if it's a folder, any other link or a pipe, or is too long.
+- A symbolic link that has that name in the folder is never replaced or saved through.
+- A killed run's hidden file is removed by the next save of its name. A numbered one, from a run that
+  saved beside another, stays until a run saves that name by naming the folder, and stays for good if
+  the name is over 222 bytes. Another name's file and a running save's are never removed. One that
+  can't be listed, locked or removed stays, and the run doesn't fail for that.
 - If MAP is typed as `/dev/stdin`, or begins with `/dev/fd/` or `/proc/self/fd/`, and either option names
   a folder, the run exits with 2 and saves nothing, even if a file and not a pipe is behind that name.
 - If MAP is a save's hidden file, or leads to one by a link or a descriptor, a run with either option

@@ -30,8 +30,14 @@ This saves `fixed/ward3.geojson` and `fixed/ward3.geojson.txt`:
     tmp/ringfix in/ward3.geojson --out fixed/ --report fixed/
 
 The slash is optional. But no folder is made, so without it a mistyped folder becomes a file's name.
-The run fails if the name in the folder is the original map, a folder or a symbolic link. A run that's
-killed while it's saving may leave a hidden `.NAME.….saving~` file, which the next save of NAME removes.
+The run fails if the name in the folder is the original map, a folder or a symbolic link.
+
+A run that's killed while it's saving may leave a hidden `.NAME.….saving~` file, which the next save of
+NAME removes. If it was saving beside another run, that file has a number, as in `….-2.saving~`. A
+numbered one may stay: it's only removed when the option names the folder and not the file, and NAME
+is at most 222 bytes long. Any may stay if the disk has no locks, or you may not list or change it.
+Delete those by hand when no run is saving. A hidden file can be given as MAP and printed, but a run that
+would save anything from it exits with 2, so copy it to another name first.
 
 If MAP or an option's path leaves a folder that either option names by a symbolic link, the run exits
 with 2 and "access is denied", and changes nothing. So if `link` leads out of the current folder,

@@ -1,6 +1,7 @@
 // ringfix MAP [--out PATH] [--report PATH] [--overlaps]
 import cli
 import file_trees
+import fnv
 import io
 import json
 import system
@@ -19,9 +20,10 @@ data Options {
 
 Options is cli.Cli { map as "MAP", out as "-o --out", report as "-r --report" }
 
-// Files are only changed by `write`, so the claims on `run` cover every change.
-claim never uses files except [files.read, write]
+// Files are only changed by these two, so the claims on `run` cover every change.
+claim never uses files except [files.read, write, remove_leftovers]
 claim never uses write except [run]
+claim never uses remove_leftovers except [run]
 
 const outputs_clash = "--out and --report are the same file"
 
@@ -125,11 +127,52 @@ fn is_unfinished_save(real_path: Str) -> Bool {
   real_path.cut_last('/').1 is some(name) and file_trees.is_unfinished(name)
 }
 
+// True if the system has said that the path leads to no file, or not to a save's hidden one.
+spec fn is_known_not_hidden(map: Path) -> Bool {
+  (any io.real_path(path) returned real { identical(path, map) and not is_unfinished_save(real) })
+    or any io.real_path(path) failed io.Error { reason: :missing, .. } { identical(path, map) }
+}
+
 fn write(file: Path?, contents: [u8], what: Str) {
   claim never uses files except [io.save_or_print]
   claim before io.save_or_print(path, _) { identical(path, file) }
 
   io.save_or_print(file, add => add(contents)) catch e { fail write_failure(what, e) }
+}
+
+// A save writes to .NAME.HASH.saving~ first, and clears that name if a killed run left it. But one
+// that runs beside another adds a number, and no later save clears that. This does, if the option
+// names a folder. `file_changes.remove_temps` would remove other names' files too.
+fn remove_leftovers(option: cli.File?, map: Path, suffix: Str) {
+  claim never uses files except [files.read, io.open_to_write, Disk.lock, Disk.unlink]
+
+  (some(folder), some(name)) = (option?.path(), map.name()) else return
+
+  // The save has succeeded, so the run doesn't fail for what can't be listed or removed.
+  for hidden in io.list_names(folder) catch _ { return } {
+    if not is_numbered_save(hidden, concat([name.bytes, suffix])) { continue }
+    path = folder.inside(hidden) else panic("a listed name is a valid one")
+    remove_unless_in_use(path) catch _ {}
+  }
+}
+
+// std doesn't promise this form, so the match is exact, and a change could only leave files behind.
+fn is_numbered_save(hidden: Str, name: [u8]) -> Bool {
+  claim if result { file_trees.is_unfinished(hidden) }
+
+  if not file_trees.is_unfinished(hidden) { return false }
+  start = ".{system.decode_file_name(name)}.{fnv.hash_64(name.lower_ascii()).hex(16)}-"
+  hidden.strip_prefix(start)?.strip_suffix(".saving~")?.to_u64() is not none
+}
+
+fn remove_unless_in_use(path: Path) {
+  if io.stat_no_follow(path)?.kind is not some(:file) { return }
+  file = io.open_to_write(path, create: false)
+
+  // A running save holds this lock. `unlink` does nothing if the name has gone to another file.
+  if Disk.lock(file.handle, system.in_use_byte, 1, :exclusive) is :done {
+    _ = Disk.unlink(file.handle)
+  }
 }
 
 // `io.print_error` would ignore a write that failed.
@@ -153,15 +196,10 @@ fn run(options: Options) -> u8 {
     }
   }
 
-  // Nor is one written if the original map is a save's hidden file.
-  claim before write(output, _, _) {
-    output is none
-      or (any io.real_path(path) returned real {
-        identical(path, options.map.path()) and not is_unfinished_save(real)
-      })
-      or any io.real_path(path) failed io.Error { reason: :missing, .. } {
-        identical(path, options.map.path())
-      }
+  // Nor is one written or removed if the original map is a save's hidden file.
+  claim before write(output, _, _) { output is none or is_known_not_hidden(options.map.path()) }
+  claim before remove_leftovers(option, _, _) {
+    option is none or is_known_not_hidden(options.map.path())
   }
 
   // Even a run that fails writes nothing but the map and the report, each to its own destination.
@@ -215,6 +253,8 @@ fn run(options: Options) -> u8 {
   }
 
   write(map_file, fixed.map, "map")
+  remove_leftovers(options.out, original, "")
+  remove_leftovers(options.report, original, ".txt")
   if report_file is none { print_report(report) } else { io.print_error(fixed.report.summary()) }
   if fixed.report.has_problems() { 1 } else { 0 }
 }

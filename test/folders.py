@@ -125,7 +125,7 @@ for stream, redirection in itertools.product(
 def hidden(name, number=""):
     """The file that a save of this name writes first. It has a number if another save is running."""
     fnv = 0xcbf29ce484222325
-    for byte in os.fsencode(name):
+    for byte in os.fsencode(name).lower():
         fnv = (fnv ^ byte) * 0x100000001b3 % 2**64
     return f".{name}.{fnv:016x}{number}.saving~"
 
@@ -143,10 +143,15 @@ for file, options in itertools.product(
             message = "--out would overwrite the original map"
         expect_refused(setup, f"{original} {options}", 2, message, f"<{file}")
 
+# A hidden file's name has just the start of a long one.
+for name in [os.fsdecode(b"\xfc" * 200), "w" * 250]:
+    file = hidden(name).replace(name, name[:222])
+    expect_refused(f"cp in/ward {file}", f"{file} -o {name}", 2, "a save could remove the original map")
+
 # A save into a folder removes all that killed saves of its names left, and nothing that's like it.
 for name in ["w", ".w", "ward3.geojson", os.fsdecode(b"S\xfcd"), "w" * 196]:
     stale = [hidden(name + suffix, number) for suffix in ["", ".txt"] for number in ["", "-2", "-3", "-70"]]
-    others = [hidden(other, "-2") for other in ["other", f".{name}", f"{name}.2", hidden(name)[1:-8]]]
+    others = [hidden(other, "-2") for other in ["other", name.swapcase(), f".{name}", f"{name}.2", hidden(name)[1:-8]]]
     others += [hidden(name, "-copy"), hidden(name, "-"), hidden(name, "-2") + ".bak"]
     setup = "; ".join([f"cp in/ward in/{name}; cd fixed; touch {' '.join(stale + others)}",
                        f"ln -s other {hidden(name, '-4')}", f"mkdir {hidden(name, '-5')}",
