@@ -132,6 +132,8 @@ The proofs are about runs that don't panic. The rules below also rely on four jo
   on standard error.
 - **No file is written unless the system has said that it isn't the original map.** That doesn't
   cover a map that's piped in, the shell's `>`, or another program renaming files during the run.
+- **No file is written or removed if MAP leads to a save's hidden file.** That those are the only files
+  that a run removes is only tested.
 - **Nothing is saved but the map and the report, each where its option says.** In a folder, that's under
   the map's own file name, plus `.txt` for the report. That a save changes no other file, and leaves
   none behind, is only tested.
@@ -155,3 +157,4 @@ The proofs are about runs that don't panic. The rules below also rely on four jo
 - Exit codes 2 and 3, the speed on large maps, that the saved files hold the map and the report, and
   that a crash leaves no half-saved map.
 - Saving into folders that hold links, under odd names (test/folders.py), and from two runs at once.
+- Refusing a folder for a piped map, naming a map that's refused, and which hidden files are removed.
