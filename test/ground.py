@@ -13,13 +13,15 @@ def edges(ring):
     return [(a, b) for a, b in zip(ring, ring[1:] + ring[:1]) if a != b]
 
 
+# These two are called millions of times, so they keep to whole numbers where they can.
 def height(edge, x):
     (ax, ay), (bx, by) = edge
-    return ay + Fraction(by - ay, bx - ax) * (x - ax)
+    width = (bx - ax) * x.denominator
+    return Fraction(ay * width + (by - ay) * (x.numerator - ax * x.denominator), width)
 
 
 def spans(edge, x):
-    return (edge[0][0] < x) != (edge[1][0] < x)
+    return (edge[0][0] * x.denominator < x.numerator) != (edge[1][0] * x.denominator < x.numerator)
 
 
 def midpoints(values):
