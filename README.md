@@ -132,8 +132,8 @@ The proofs are about runs that don't panic. The rules below also rely on four jo
   on standard error.
 - **No file is written unless the system has said that it isn't the original map.** That doesn't
   cover a map that's piped in, the shell's `>`, or another program renaming files during the run.
-- **No file is written or removed if MAP leads to a save's hidden file.** That those are the only files
-  that a run removes is only tested.
+- **No file is written or removed if MAP leads to a save's hidden file.** Telling one by its name is
+  only tested, and so is that a run removes no other kind of file.
 - **Nothing is saved but the map and the report, each where its option says.** In a folder, that's under
   the map's own file name, plus `.txt` for the report. That a save changes no other file, and leaves
   none behind, is only tested.

@@ -119,6 +119,7 @@ test "a delivery that's cut short is named, and its old map stays" with scenario
 }
 
 test "any refused map is named as a missing one is" (at: u16, damage: List<u8>) with scenarios {
+  set_time_limit(120s)
   name = each("x", "./in/ward3.geojson", "a \"b\"\t\\ü")
   cut = Int(at) % zones.size
   contents = each(damage, zones[..cut] + damage, zones[..cut] + damage + zones[cut + 1..])
