@@ -1,9 +1,5 @@
 # Notes
 
-## Open questions about the spec
-- Should other spellings of a pipe, such as `/dev//stdin` or `/proc/123/fd/0`, be refused with a folder
-  too? For now they aren't, and are saved under their last part as any MAP is.
-
 ## Rules that must always hold
 1. No point is lost or moved, and each keeps the digits it was written with.
 2. A zone's properties, and everything else that isn't a polygon, stay exactly as they were.
@@ -79,6 +75,8 @@
   replaced. No folder is made, so a name that doesn't exist is a file's.
 - The run exits with 2 if that name in the folder is the original map or a link to it, or is the file
   that the other option names. It exits with 3 if it's a folder, any other link or a pipe, or is too long.
+  Where a second link is involved, a link to the original may instead exit with 3 and "access is
+  denied", with nothing changed.
 - A symbolic link that has that name in the folder is never replaced or saved through.
 - A killed run's hidden file is removed by the next save of its name. A numbered one, from a run that
   saved beside another, stays until a run saves that name by naming the folder, and stays for good if
@@ -86,6 +84,7 @@
   can't be listed, locked or removed stays, and the run doesn't fail for that.
 - If MAP is typed as `/dev/stdin`, or begins with `/dev/fd/` or `/proc/self/fd/`, and either option names
   a folder, the run exits with 2 and saves nothing, even if a file and not a pipe is behind that name.
+  Other spellings of a pipe, such as `/dev//stdin`, are saved under their last part.
 - If MAP is a save's hidden file, or leads to one by a link or a descriptor, a run with either option
   exits with 2 and changes nothing. Such a map can still be printed.
 - A path on the command line that leaves a named folder by a link exits with 2, and changes nothing.
