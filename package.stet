@@ -6,4 +6,4 @@ limits src/main.stet
   // the other option's folder.
   may read ($--out or $-o) including ($1 or $--report or $-r), ($--report or $-r) including ($1 or $--out or $-o)
   may edit $--out, $-o, $--report, $-r
-  only src/main may use files
+  only src/main, src/files/ may use files, src/files/

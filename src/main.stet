@@ -1,10 +1,9 @@
 // ringfix MAP [--out PATH] [--report PATH] [--overlaps]
 import cli
-import file_trees
-import fnv
 import io
 import json
 import system
+import ./files/hidden
 import ./fixer { Fixed }
 import ./geojson
 
@@ -21,9 +20,9 @@ data Options {
 Options is cli.Cli { map as "MAP", out as "-o --out", report as "-r --report" }
 
 // Files are only changed by these two, so the claims on `run` cover every change.
-claim never uses files except [files.read, write, remove_leftovers]
+claim never uses files except [files.read, write, hidden.remove_numbered]
 claim never uses write except [run]
-claim never uses remove_leftovers except [run]
+claim never uses hidden.remove_numbered except [run]
 
 const outputs_clash = "--out and --report are the same file"
 
@@ -110,27 +109,24 @@ fn refuse_same_file(first: Path?, second: Path?, message: Str) {
 }
 
 // A save removes what a killed save of the same name left, whatever link leads to it.
-fn refuse_unfinished_save(map: Path) {
+fn refuse_hidden_file(map: Path) {
   real_path = io.real_path(map) catch e {
     if e.reason is :missing { return }  // A pipe has no path, so there's nothing to remove.
     fail Failure.bad_input("{e}")
   }
 
-  if is_unfinished_save(real_path) {
+  if hidden.is_hidden_file(real_path) {
     fail Failure.bad_input(
       "a save could remove the original map, which is another save's hidden file"
     )
   }
 }
 
-fn is_unfinished_save(real_path: Str) -> Bool {
-  real_path.cut_last('/').1 is some(name) and file_trees.is_unfinished(name)
-}
-
 // True if the system has said that the path leads to no file, or not to a save's hidden one.
 spec fn is_known_not_hidden(map: Path) -> Bool {
-  (any io.real_path(path) returned real { identical(path, map) and not is_unfinished_save(real) })
-    or any io.real_path(path) failed io.Error { reason: :missing, .. } { identical(path, map) }
+  (any io.real_path(path) returned real {
+    identical(path, map) and not hidden.is_hidden_file(real)
+  }) or any io.real_path(path) failed io.Error { reason: :missing, .. } { identical(path, map) }
 }
 
 fn write(file: Path?, contents: [u8], what: Str) {
@@ -140,39 +136,9 @@ fn write(file: Path?, contents: [u8], what: Str) {
   io.save_or_print(file, add => add(contents)) catch e { fail write_failure(what, e) }
 }
 
-// A save writes to .NAME.HASH.saving~ first, and clears that name if a killed run left it. But one
-// that runs beside another adds a number, and no later save clears that. This does, if the option
-// names a folder. `file_changes.remove_temps` would remove other names' files too.
-fn remove_leftovers(option: cli.File?, map: Path, suffix: Str) {
-  claim never uses files except [files.read, io.open_to_write, Disk.lock, Disk.unlink]
-
+fn remove_hidden_files(option: cli.File?, map: Path, suffix: Str) {
   (some(folder), some(name)) = (option?.path(), map.name()) else return
-
-  // The save has succeeded, so the run doesn't fail for what can't be listed or removed.
-  for hidden in io.list_names(folder) catch _ { return } {
-    if not is_numbered_save(hidden, concat([name.bytes, suffix])) { continue }
-    path = folder.inside(hidden) else panic("a listed name is a valid one")
-    remove_unless_in_use(path) catch _ {}
-  }
-}
-
-// std doesn't promise this form, so the match is exact, and a change could only leave files behind.
-fn is_numbered_save(hidden: Str, name: [u8]) -> Bool {
-  claim if result { file_trees.is_unfinished(hidden) }
-
-  if not file_trees.is_unfinished(hidden) { return false }
-  start = ".{system.decode_file_name(name)}.{fnv.hash_64(name.lower_ascii()).hex(16)}-"
-  hidden.strip_prefix(start)?.strip_suffix(".saving~")?.to_u64() is not none
-}
-
-fn remove_unless_in_use(path: Path) {
-  if io.stat_no_follow(path)?.kind is not some(:file) { return }
-  file = io.open_to_write(path, create: false)
-
-  // A running save holds this lock. `unlink` does nothing if the name has gone to another file.
-  if Disk.lock(file.handle, system.in_use_byte, 1, :exclusive) is :done {
-    _ = Disk.unlink(file.handle)
-  }
+  hidden.remove_numbered(folder, name.text() + suffix)
 }
 
 // `io.print_error` would ignore a write that failed.
@@ -198,9 +164,7 @@ fn run(options: Options) -> u8 {
 
   // Nor is one written or removed if the original map is a save's hidden file.
   claim before write(output, _, _) { output is none or is_known_not_hidden(options.map.path()) }
-  claim before remove_leftovers(option, _, _) {
-    option is none or is_known_not_hidden(options.map.path())
-  }
+  claim before hidden.remove_numbered(_, _) { is_known_not_hidden(options.map.path()) }
 
   // Even a run that fails writes nothing but the map and the report, each to its own destination.
   claim before write(output, contents, _) {
@@ -240,7 +204,7 @@ fn run(options: Options) -> u8 {
   refuse_same_file(original, map_file, "--out would overwrite the original map")
   refuse_same_file(original, report_file, "--report would overwrite the original map")
   refuse_same_file(map_file, report_file, outputs_clash)
-  if map_file is not none or report_file is not none { refuse_unfinished_save(original) }
+  if map_file is not none or report_file is not none { refuse_hidden_file(original) }
   fixed = read_and_fix(original, options.overlaps)
   report = "{fixed.report.text()}\n"
 
@@ -253,8 +217,8 @@ fn run(options: Options) -> u8 {
   }
 
   write(map_file, fixed.map, "map")
-  remove_leftovers(options.out, original, "")
-  remove_leftovers(options.report, original, ".txt")
+  remove_hidden_files(options.out, original, "")
+  remove_hidden_files(options.report, original, ".txt")
   if report_file is none { print_report(report) } else { io.print_error(fixed.report.summary()) }
   if fixed.report.has_problems() { 1 } else { 0 }
 }
