@@ -3,7 +3,9 @@ import cli
 import io
 import json
 import system
+import ./failure { Failure }
 import ./files/hidden
+import ./files/output { Output, is_destination }
 import ./fixer { Fixed }
 import ./geojson
 
@@ -20,18 +22,11 @@ data Options {
 Options is cli.Cli { map as "MAP", out as "-o --out", report as "-r --report" }
 
 // Files are only changed by these two, so the claims on `run` cover every change.
-claim never uses files except [files.read, write, hidden.remove_numbered]
-claim never uses write except [run]
+claim never uses files except [files.read, Output.write, hidden.remove_numbered]
+claim never uses Output.write except [run]
 claim never uses hidden.remove_numbered except [run]
 
 const outputs_clash = "--out and --report are the same file"
-
-// The ways that a run can fail. Each one holds the message for the user.
-type Failure = bad_input(Text) | write_failed(Text)
-
-fn write_failure(what: Str, cause: io.Error) -> Failure {
-  :write_failed("couldn't write the {what}: {cause}")
-}
 
 fn read_and_fix(map: Path, finds_overlaps: Bool) -> Fixed {
   claim if succeeds {
@@ -51,55 +46,19 @@ fn read_and_fix(map: Path, finds_overlaps: Bool) -> Fixed {
   }
 }
 
-// Returns the file that an option names. In a folder, that has the map's name followed by `suffix`.
-fn destination(option: cli.File?, map: Path, suffix: Str, what: Str) -> Path? {
-  claim if succeeds { is_destination(result, option, map, suffix) }
-
-  named = try option?.path()
-  found = io.stat(named) catch e { fail Failure.bad_input("{e}") }
-  if found?.kind is not some(:folder) { return named }
-
-  if is_descriptor(map.display()) {
-    fail Failure.bad_input("the map has no file name, so name a file and not a folder")
-  }
-
-  name = map.name() else fail Failure.bad_input("{io.error(map, :is_folder)}")
-
-  // A save to a path from `inside` refuses a link, which could lead to another ward's file.
-  file = named.inside(name.text() + suffix) else panic("a file's name is still one with a suffix")
+// The later checks would fail for these paths too, but always as bad input.
+fn refuse_unreachable(map: Path, saved: Output) {
+  :in_folder(_, _, file) = saved.destination else return
 
   // MAP is denied if a link leads it out of the folder, and that isn't a failure to write.
   _ = io.stat(map) catch e { fail Failure.bad_input("{e}") }
 
   // A name that can't even be looked up, such as one that's too long, can't be written.
-  _ = io.stat(file) catch e { fail write_failure(what, e) }
-  file
+  _ = io.stat(file) catch e { fail saved.write_failure(e) }
 }
 
-// Every ward that's piped in has the same few names.
-fn is_descriptor(map: Str) -> Bool {
-  map == "/dev/stdin" or map.starts_with("/dev/fd/") or map.starts_with("/proc/self/fd/")
-}
-
-// True if `output` is where `option` says to save, by what the system said is at that path.
-spec fn is_destination(output: Path?, option: cli.File?, map: Path, suffix: Str) -> Bool {
-  if option is some(named) {
-    output is not none and any io.stat(path) returned found {
-      identical(path, named.path())
-        and if found?.kind is some(:folder) {
-          map.name() is some(name) and is_in_folder(output, path, name.text() + suffix)
-        } else {
-          identical(output, some(path))
-        }
-    }
-  } else {
-    output is none
-  }
-}
-
-// A proof's strings have no limit on their size, but those that `inside` takes do.
-spec fn is_in_folder(output: Path?, folder: Path, name: Str) -> Bool {
-  name.size > Size.max_items() or identical(output, folder.inside(name))
+fn refuse_overwriting(map: Path, saved: Output) {
+  refuse_same_file(map, saved.file(), "{saved.kind.option} would overwrite the original map")
 }
 
 fn refuse_same_file(first: Path?, second: Path?, message: Str) {
@@ -129,18 +88,6 @@ spec fn is_known_not_hidden(map: Path) -> Bool {
   }) or any io.real_path(path) failed io.Error { reason: :missing, .. } { identical(path, map) }
 }
 
-fn write(file: Path?, contents: [u8], what: Str) {
-  claim never uses files except [io.save_or_print]
-  claim before io.save_or_print(path, _) { identical(path, file) }
-
-  io.save_or_print(file, add => add(contents)) catch e { fail write_failure(what, e) }
-}
-
-fn remove_hidden_files(option: cli.File?, map: Path, suffix: Str) {
-  (some(folder), some(name)) = (option?.path(), map.name()) else return
-  hidden.remove_numbered(folder, name.text() + suffix)
-}
-
 // `io.print_error` would ignore a write that failed.
 fn print_report(report: [u8]) {
   claim if succeeds {
@@ -154,8 +101,8 @@ fn print_report(report: [u8]) {
 
 fn run(options: Options) -> u8 {
   // No file is written until the system has said that it isn't the original map.
-  claim before write(output, _, _) {
-    if output is some(file) {
+  claim before Output.write(written, _) {
+    if written.file() is some(file) {
       any io.is_same_file(first, second) returned false {
         identical(first, options.map.path()) and identical(second, file)
       }
@@ -163,14 +110,17 @@ fn run(options: Options) -> u8 {
   }
 
   // Nor is one written or removed if the original map is a save's hidden file.
-  claim before write(output, _, _) { output is none or is_known_not_hidden(options.map.path()) }
+  claim before Output.write(written, _) {
+    written.file() is none or is_known_not_hidden(options.map.path())
+  }
+
   claim before hidden.remove_numbered(_, _) { is_known_not_hidden(options.map.path()) }
 
   // Even a run that fails writes nothing but the map and the report, each to its own destination.
-  claim before write(output, contents, _) {
+  claim before Output.write(written, contents) {
     last read_and_fix(map, _) returned fixed
-      and ((is_destination(output, options.out, map, "") and contents == fixed.map)
-        or (is_destination(output, options.report, map, ".txt")
+      and ((is_destination(written.file(), options.out, map, "") and contents == fixed.map)
+        or (is_destination(written.file(), options.report, map, ".txt")
           and contents == "{fixed.report.text()}\n".bytes))
   }
 
@@ -179,8 +129,8 @@ fn run(options: Options) -> u8 {
     last read_and_fix(map, finds_overlaps) returned fixed
       and finds_overlaps == options.overlaps
       and identical(map, options.map.path())
-      and last write(output, contents, _) returned _
-      and is_destination(output, options.out, map, "")
+      and last Output.write(written, contents) returned _
+      and is_destination(written.file(), options.out, map, "")
       and contents == fixed.map
       and result == if fixed.report.has_problems() { 1 } else { 0 }
   }
@@ -191,35 +141,42 @@ fn run(options: Options) -> u8 {
       and if options.report is none {
         last Stderr.write(printed) returned :done and printed == "{fixed.report.text()}\n".bytes
       } else {
-        any write(output, contents, _) returned _ {
-          is_destination(output, options.report, options.map.path(), ".txt")
+        any Output.write(written, contents) returned _ {
+          is_destination(written.file(), options.report, options.map.path(), ".txt")
             and contents == "{fixed.report.text()}\n".bytes
         }
       }
   }
 
   original = options.map.path()
-  map_file = destination(options.out, original, "", "map")
-  report_file = destination(options.report, original, ".txt", "report")
-  refuse_same_file(original, map_file, "--out would overwrite the original map")
-  refuse_same_file(original, report_file, "--report would overwrite the original map")
-  refuse_same_file(map_file, report_file, outputs_clash)
-  if map_file is not none or report_file is not none { refuse_hidden_file(original) }
+  map_output = Output(:map, options.out, original)
+  refuse_unreachable(original, map_output)
+  report_output = Output(:report, options.report, original)
+  refuse_unreachable(original, report_output)
+  refuse_overwriting(original, map_output)
+  refuse_overwriting(original, report_output)
+  refuse_same_file(map_output.file(), report_output.file(), outputs_clash)
+  if map_output.is_saved() or report_output.is_saved() { refuse_hidden_file(original) }
   fixed = read_and_fix(original, options.overlaps)
   report = "{fixed.report.text()}\n"
 
   // The report is saved first, so that a new map is never found beside an old report.
-  if report_file is not none {
-    write(report_file, report, "report")
+  if report_output.is_saved() {
+    report_output.write(report)
 
     // Two names can only be seen to clash once their file exists.
-    refuse_same_file(map_file, report_file, outputs_clash)
+    refuse_same_file(map_output.file(), report_output.file(), outputs_clash)
   }
 
-  write(map_file, fixed.map, "map")
-  remove_hidden_files(options.out, original, "")
-  remove_hidden_files(options.report, original, ".txt")
-  if report_file is none { print_report(report) } else { io.print_error(fixed.report.summary()) }
+  map_output.write(fixed.map)
+  map_output.remove_hidden_files()
+  report_output.remove_hidden_files()
+  if report_output.is_saved() {
+    io.print_error(fixed.report.summary())
+  } else {
+    print_report(report)
+  }
+
   if fixed.report.has_problems() { 1 } else { 0 }
 }
 
