@@ -6,6 +6,7 @@ import system
 import ./failure { Failure }
 import ./files/hidden
 import ./files/output { Output, is_destination }
+import ./files/refusals
 import ./fixer { Fixed }
 import ./geojson
 
@@ -26,77 +27,18 @@ claim never uses files except [files.read, Output.write, hidden.remove_numbered]
 claim never uses Output.write except [run]
 claim never uses hidden.remove_numbered except [run]
 
-const outputs_clash = "--out and --report are the same file"
-
-fn read_and_fix(map: Path, finds_overlaps: Bool) -> Fixed {
-  claim if succeeds {
-    last io.read_text(path, _) returned text
-      and identical(path, map)
-      and result == fixer.fix(text, finds_overlaps)
-  }
-
-  fixer.fix(io.read_text(map), finds_overlaps) catch e {
-    name: LogLine = "{map}"  // This quotes it just as an `io.Error` does.
-    fail Failure.bad_input(match e {
-      io.Error(problem) => "{problem}"
-      json.Error(problem) => "{name}: the map {problem.reason}"
-      geojson.NotGeoJson(_) =>
-        "{name}: the map must be a GeoJSON FeatureCollection, Feature or geometry"
-    })
+fn main() -> u8 {
+  options = cli.read<Options>("ringfix") catch e { return cli.report(e) }
+  run(options) catch failure {
+    match failure {
+      :bad_input(message) => report_error(2, message)
+      :write_failed(message) => report_error(3, message)
+    }
   }
 }
 
-// The later checks would fail for these paths too, but always as bad input.
-fn refuse_unreachable(map: Path, saved: Output) {
-  :in_folder(_, _, file) = saved.destination else return
-
-  // MAP is denied if a link leads it out of the folder, and that isn't a failure to write.
-  _ = io.stat(map) catch e { fail Failure.bad_input("{e}") }
-
-  // A name that can't even be looked up, such as one that's too long, can't be written.
-  _ = io.stat(file) catch e { fail saved.write_failure(e) }
-}
-
-fn refuse_overwriting(map: Path, saved: Output) {
-  refuse_same_file(map, saved.file(), "{saved.kind.option} would overwrite the original map")
-}
-
-fn refuse_same_file(first: Path?, second: Path?, message: Str) {
-  (some(a), some(b)) = (first, second) else return
-  is_same = io.is_same_file(a, b) catch e { fail Failure.bad_input("{e}") }
-  if is_same { fail Failure.bad_input(message) }
-}
-
-// A save removes what a killed save of the same name left, whatever link leads to it.
-fn refuse_hidden_file(map: Path) {
-  real_path = io.real_path(map) catch e {
-    if e.reason is :missing { return }  // A pipe has no path, so there's nothing to remove.
-    fail Failure.bad_input("{e}")
-  }
-
-  if hidden.is_hidden_file(real_path) {
-    fail Failure.bad_input(
-      "a save could remove the original map, which is another save's hidden file"
-    )
-  }
-}
-
-// True if the system has said that the path leads to no file, or not to a save's hidden one.
-spec fn is_known_not_hidden(map: Path) -> Bool {
-  (any io.real_path(path) returned real {
-    identical(path, map) and not hidden.is_hidden_file(real)
-  }) or any io.real_path(path) failed io.Error { reason: :missing, .. } { identical(path, map) }
-}
-
-// `io.print_error` would ignore a write that failed.
-fn print_report(report: [u8]) {
-  claim if succeeds {
-    last Stderr.write(printed) returned :done and printed == report
-  }
-
-  if Stderr.write(report) is :failed(_) {
-    fail Failure.write_failed("couldn't write the report to standard error")
-  }
+fn report_error(exit_code: u8, message: Str) -> u8 {
+  io.report(exit_code, "ringfix: {system.unquoted_line(message)}")
 }
 
 fn run(options: Options) -> u8 {
@@ -150,22 +92,18 @@ fn run(options: Options) -> u8 {
 
   original = options.map.path()
   map_output = Output(:map, options.out, original)
-  refuse_unreachable(original, map_output)
+  refusals.check_reachable(original, map_output)
   report_output = Output(:report, options.report, original)
-  refuse_unreachable(original, report_output)
-  refuse_overwriting(original, map_output)
-  refuse_overwriting(original, report_output)
-  refuse_same_file(map_output.file(), report_output.file(), outputs_clash)
-  if map_output.is_saved() or report_output.is_saved() { refuse_hidden_file(original) }
+  refusals.check_reachable(original, report_output)
+  refusals.check_saves(original, map_output, report_output)
+
   fixed = read_and_fix(original, options.overlaps)
   report = "{fixed.report.text()}\n"
 
   // The report is saved first, so that a new map is never found beside an old report.
   if report_output.is_saved() {
     report_output.write(report)
-
-    // Two names can only be seen to clash once their file exists.
-    refuse_same_file(map_output.file(), report_output.file(), outputs_clash)
+    refusals.check_apart(map_output, report_output)
   }
 
   map_output.write(fixed.map)
@@ -180,16 +118,38 @@ fn run(options: Options) -> u8 {
   if fixed.report.has_problems() { 1 } else { 0 }
 }
 
-fn report_error(exit_code: u8, message: Str) -> u8 {
-  io.report(exit_code, "ringfix: {system.unquoted_line(message)}")
+// True if the system has said that the path leads to no file, or not to a save's hidden one.
+spec fn is_known_not_hidden(map: Path) -> Bool {
+  (any io.real_path(path) returned real {
+    identical(path, map) and not hidden.is_hidden_file(real)
+  }) or any io.real_path(path) failed io.Error { reason: :missing, .. } { identical(path, map) }
 }
 
-fn main() -> u8 {
-  options = cli.read<Options>("ringfix") catch e { return cli.report(e) }
-  run(options) catch failure {
-    match failure {
-      :bad_input(message) => report_error(2, message)
-      :write_failed(message) => report_error(3, message)
-    }
+fn read_and_fix(map: Path, finds_overlaps: Bool) -> Fixed {
+  claim if succeeds {
+    last io.read_text(path, _) returned text
+      and identical(path, map)
+      and result == fixer.fix(text, finds_overlaps)
+  }
+
+  fixer.fix(io.read_text(map), finds_overlaps) catch e {
+    name: LogLine = "{map}"  // This quotes it just as an `io.Error` does.
+    fail Failure.bad_input(match e {
+      io.Error(problem) => "{problem}"
+      json.Error(problem) => "{name}: the map {problem.reason}"
+      geojson.NotGeoJson(_) =>
+        "{name}: the map must be a GeoJSON FeatureCollection, Feature or geometry"
+    })
+  }
+}
+
+// `io.print_error` would ignore a write that failed.
+fn print_report(report: [u8]) {
+  claim if succeeds {
+    last Stderr.write(printed) returned :done and printed == report
+  }
+
+  if Stderr.write(report) is :failed(_) {
+    fail Failure.write_failed("couldn't write the report to standard error")
   }
 }

@@ -33,6 +33,8 @@ fn with_tool(scene: fn()) {
   })
 }
 
+const outputs_clash = "--out and --report are the same file"
+
 fn refusal(message: Str) -> CommandResult {
   CommandResult { exit_code: 2, stderr: "ringfix: {message}\n" }
 }
