@@ -44,7 +44,7 @@ fn report_error(exit_code: u8, message: Str) -> u8 {
 fn run(options: Options) -> u8 {
   // No file is written until the system has said that it isn't the original map.
   claim before Output.write(written, _) {
-    if written.file() is some(file) {
+    if written.file is some(file) {
       any io.is_same_file(first, second) returned false {
         identical(first, options.map.path()) and identical(second, file)
       }
@@ -53,7 +53,7 @@ fn run(options: Options) -> u8 {
 
   // Nor is one written or removed if the original map is a save's hidden file.
   claim before Output.write(written, _) {
-    written.file() is none or is_known_not_hidden(options.map.path())
+    written.file is none or is_known_not_hidden(options.map.path())
   }
 
   claim before hidden.remove_numbered(_, _) { is_known_not_hidden(options.map.path()) }
@@ -61,8 +61,8 @@ fn run(options: Options) -> u8 {
   // Even a run that fails writes nothing but the map and the report, each to its own destination.
   claim before Output.write(written, contents) {
     last read_and_fix(map, _) returned fixed
-      and ((is_destination(written.file(), options.out, map, "") and contents == fixed.map)
-        or (is_destination(written.file(), options.report, map, ".txt")
+      and ((is_destination(written.file, options.out, map, "") and contents == fixed.map)
+        or (is_destination(written.file, options.report, map, ".txt")
           and contents == "{fixed.report.text()}\n".bytes))
   }
 
@@ -72,7 +72,7 @@ fn run(options: Options) -> u8 {
       and finds_overlaps == options.overlaps
       and identical(map, options.map.path())
       and last Output.write(written, contents) returned _
-      and is_destination(written.file(), options.out, map, "")
+      and is_destination(written.file, options.out, map, "")
       and contents == fixed.map
       and result == if fixed.report.has_problems() { 1 } else { 0 }
   }
@@ -84,7 +84,7 @@ fn run(options: Options) -> u8 {
         last Stderr.write(printed) returned :done and printed == "{fixed.report.text()}\n".bytes
       } else {
         any Output.write(written, contents) returned _ {
-          is_destination(written.file(), options.report, options.map.path(), ".txt")
+          is_destination(written.file, options.report, options.map.path(), ".txt")
             and contents == "{fixed.report.text()}\n".bytes
         }
       }

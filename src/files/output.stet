@@ -11,21 +11,29 @@ pub table Kind | option: Str | suffix: Str {
   report       | "--report"  | ".txt"
 }
 
-pub type Destination = printed | named_file(Path) | in_folder(folder: Path, name: Text, file: Path)
+// `stet needs` can trace paths through fields, but not through a variant's cases. So with a record,
+// it sees that MAP is never written.
+pub type Output {
+  pub readonly kind: Kind,
+  // This is none if the output is printed.
+  pub readonly file: Path? = none,
+  // This is none unless the option names a folder.
+  entry: FolderEntry? = none,
+}
 
-pub type Output { pub readonly kind: Kind, pub readonly destination: Destination }
+data FolderEntry { folder: Path, name: Text }
 
 pub fn Output.new(kind: Kind, option: cli.File?, map: Path) -> Output {
-  claim if succeeds { is_destination(result.file(), option, map, kind.suffix) }
+  claim if succeeds { is_destination(result.file, option, map, kind.suffix) }
 
-  named = option?.path() else return Output { kind, destination: :printed }
+  named = option?.path() else return Output { kind }
   found = io.stat(named) catch e { fail Failure.bad_input("{e}") }
-  if found?.kind is not some(:folder) { return Output { kind, destination: :named_file(named) } }
+  if found?.kind is not some(:folder) { return Output { kind, file: named } }
   name = original.file_name(map).text() + kind.suffix
 
   // A save to a path from `inside` refuses a link, which could lead to another ward's file.
   file = named.inside(name) else panic("a file's name is still one with a suffix")
-  Output { kind, destination: :in_folder(named, name, file) }
+  Output { kind, file, entry: FolderEntry { folder: named, name } }
 }
 
 // True if `file` is where `option` says to save, by what the system said is at that path.
@@ -49,22 +57,15 @@ spec fn is_named_in(file: Path?, folder: Path, name: Str) -> Bool {
   name.size > Size.max_items() or identical(file, folder.inside(name))
 }
 
-// Returns none if the output is printed.
-pub fn Output.file(self) -> Path? {
-  match @destination {
-    :printed => none
-    :named_file(file) | :in_folder(_, _, file) => file
-  }
-}
-
-pub fn Output.is_saved(self) -> Bool { @destination is not :printed }
+pub fn Output.is_saved(self) -> Bool { @file is not none }
+pub fn Output.is_in_folder(self) -> Bool { @entry is not none }
 
 // An output that isn't saved goes to standard output.
 pub fn Output.write(self, contents: [u8]) {
   claim never uses files except [io.save_or_print]
-  claim before io.save_or_print(path, _) { identical(path, @file()) }
+  claim before io.save_or_print(path, _) { identical(path, @file) }
 
-  io.save_or_print(@file(), add => add(contents)) catch e { fail @write_failure(e) }
+  io.save_or_print(@file, add => add(contents)) catch e { fail @write_failure(e) }
 }
 
 pub fn Output.write_failure(self, cause: io.Error) -> Failure {
@@ -73,5 +74,5 @@ pub fn Output.write_failure(self, cause: io.Error) -> Failure {
 
 // Those beside a named file stay, since the program may only list a folder that an option names.
 pub fn Output.remove_hidden_files(self) {
-  if @destination is :in_folder(folder, name, _) { hidden.remove_numbered(folder, name) }
+  if @entry is some(entry) { hidden.remove_numbered(entry.folder, entry.name) }
 }

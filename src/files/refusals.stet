@@ -6,7 +6,8 @@ import ./output { Output }
 
 // `check_saves` would fail for these paths too, but always as bad input.
 pub fn check_reachable(original: Path, saved: Output) {
-  :in_folder(_, _, file) = saved.destination else return
+  file = saved.file else return
+  if not saved.is_in_folder() { return }
 
   // MAP is denied if a link leads it out of the folder, and that isn't a failure to write.
   _ = io.stat(original) catch e { fail Failure.bad_input("{e}") }
@@ -23,14 +24,14 @@ pub fn check_saves(original: Path, map: Output, report: Output) {
 }
 
 fn check_spares(original: Path, saved: Output) {
-  if is_same_file(original, saved.file()) {
+  if is_same_file(original, saved.file) {
     fail Failure.bad_input("{saved.kind.option} would overwrite the original map")
   }
 }
 
 // Two names can only be seen to clash once their file exists.
 pub fn check_apart(map: Output, report: Output) {
-  if is_same_file(map.file(), report.file()) {
+  if is_same_file(map.file, report.file) {
     fail Failure.bad_input("--out and --report are the same file")
   }
 }
