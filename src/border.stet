@@ -7,7 +7,8 @@ import ./bounds { Bounds, Index }
 import ./fraction { Fraction }
 import ./numeral { Places }
 import ./plane { Edge, Point }
-import ./region { Corner, Spot }
+import ./region { Corner }
+import ./spot { Spot }
 import ./whole { Whole }
 
 // A ring that runs counterclockwise. Its corners are scaled by 10^`places`, which differs from zone
@@ -150,21 +151,5 @@ fn crossing(still: Edge, nudged: Edge) -> Corner? {
   }
 
   (incoming, outgoing) = if goes_inside { (nudged, still) } else { (still, nudged) }
-  Corner { at: meeting_spot(incoming, outgoing), incoming, outgoing }
+  Corner { at: Spot.where_lines_meet(incoming, outgoing), incoming, outgoing }
 }
-
-// Where the lines of two edges meet. The second has to point to the left of the first.
-fn meeting_spot(edge: Edge, other: Edge) -> Spot {
-  step = edge.to.minus(edge.from)
-  other_step = other.to.minus(other.from)
-
-  // The spot is `along` ÷ `whole_way` of the way along the first edge.
-  whole_way = cross_product(step, other_step)
-  along = cross_product(other.from.minus(edge.from), other_step)
-  Spot {
-    x: Fraction(edge.from.x.times(whole_way).plus(step.x.times(along)), whole_way),
-    y: Fraction(edge.from.y.times(whole_way).plus(step.y.times(along)), whole_way),
-  }
-}
-
-fn cross_product(a: Point, b: Point) -> Whole { a.x.times(b.y).minus(a.y.times(b.x)) }

@@ -576,6 +576,25 @@ test "shares are right when one zone has more decimals" with scenarios {
   ]))
 }
 
+test "cuts and overlaps are rounded alike, with halves going to the even digit" with scenarios {
+  entries = [
+    zone("Bow", "[[0,0],[-5e-7,3e-7],[-5e-7,0],[0,3e-7]]"),
+    zone("Fine bow", "[[0,0],[7e-9,1e-9],[7e-9,0],[0,1e-9]]"),
+    zone("Wedge", "[[0,0],[5e-7,0],[5e-7,2e-7],[0,0]]"),
+    zone("Strip", "[[0,1e-7],[5e-7,1e-7],[5e-7,3e-7],[0,3e-7],[0,1e-7]]"),
+  ]
+  with_tool(() => check_run("--overlaps", entries, 1, [
+    `Feature 1 (name "Bow", line 2) needs redrawing:`,
+    "  ring 1 crosses itself at [-0.0000002, 0.0000002]",
+    `Feature 2 (name "Fine bow", line 3) needs redrawing:`,
+    "  ring 1 crosses itself at [0.000000004, 0]",
+    `Feature 3 (name "Wedge", line 4) overlaps feature 4 (name "Strip", line 5):`,
+    "  25.0% of feature 3 and 12.5% of feature 4, at [0.0000002, 0.0000001]",
+    "4 features: 0 repaired, 2 needed no repair, 2 reported and left as is; "
+      + "2 zones compared, 1 overlap",
+  ]))
+}
+
 const three_corners = "[[2,0],[4,0],[4,2]],[[4,2],[4,4],[2,4]],[[2,4],[0,4],[0,2]]"
 
 test "a boundary in pieces is left for redrawing, and isn't compared" with scenarios {

@@ -7,8 +7,9 @@ import ./border { Border }
 import ./bounds
 import ./numeral { Places }
 import ./plane { Point }
-import ./region { Corner, Spot }
+import ./region { Corner }
 import ./share { Share }
+import ./spot { Spot }
 import ./whole { Whole }
 
 // In degrees this is a tenth of a millimeter, and any map in meters still has small numbers.

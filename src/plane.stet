@@ -3,7 +3,6 @@
 part proofs/plane
 
 import big
-import ./numeral
 import ./whole { Whole }
 
 pub data Point { x: Whole, y: Whole }
@@ -162,33 +161,6 @@ pub fn Edge.cuts(self, other: Edge) -> Bool {
 
 fn Edge.separates(self, other: Edge) -> Bool {
   (side(@from, @to, other.from), side(@from, @to, other.to)) is (:left, :right) | (:right, :left)
-}
-
-// Returns where two edges cut each other, rounded to `extra_places` more decimal places than they
-// have, and so scaled by that much more.
-pub fn Edge.cut_point(self, other: Edge, extra_places: Size) -> Point {
-  if not @cuts(other) { panic("the edges don't cut each other") }
-
-  // The cut divides this edge in the ratio of its ends' distances from the other.
-  from_weight = doubled_area(other.from, other.to, @to).abs()
-  to_weight = doubled_area(other.from, other.to, @from).abs()
-  Point {
-    x: weighted_mean(@from.x, from_weight, @to.x, to_weight, extra_places),
-    y: weighted_mean(@from.y, from_weight, @to.y, to_weight, extra_places),
-  }
-}
-
-fn weighted_mean(
-  a: Whole,
-  a_weight: big.Integer,
-  b: Whole,
-  b_weight: big.Integer,
-  extra_places: Size,
-) -> Whole {
-  total = a.to_big().mul(a_weight).add(b.to_big().mul(b_weight))
-  mean =
-    total.mul(numeral.power_of_ten(extra_places)).div_rounded(a_weight.add(b_weight), :half_even)
-  Whole.from_big(mean else panic("the weights are positive"))
 }
 
 // Whether a line from `center` that starts out due east, and turns counterclockwise, reaches `a`

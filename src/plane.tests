@@ -1,3 +1,4 @@
+import ./numeral
 import ./shapes { edge, point, points }
 
 expect side(point(0, 0), point(4, 0), point(9, 1)) == :left
@@ -32,8 +33,6 @@ test "edges that only meet don't cut" {
   expect edge("0,0 4,4").cuts(edge("0,4 4,0"))
   expect not edge("0,0 4,4").cuts(edge(each("0,4 2,2", "1,1 5,5", "4,4 5,0", "0,4 1,3")))
 }
-
-expect edge("0,0 3,0").cut_point(edge("0,-2 1,1"), extra_places: 2) == point(67, 0)
 
 test "directions are ordered counterclockwise from east" {
   compass = points("1,0 1,1 0,1 -1,1 -1,0 -1,-1 0,-1 1,-1")

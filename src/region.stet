@@ -4,20 +4,10 @@
 // boundary is then walked both ways, it cancels out.
 import ./fraction { Fraction }
 import ./plane { Edge, Point }
-
-// A point whose coordinates needn't be whole.
-pub data Spot { x: Fraction, y: Fraction }
+import ./spot { Spot }
 
 // The boundary arrives along one edge and leaves along the other, with the ground on its left.
 pub data Corner { at: Spot, incoming: Edge, outgoing: Edge }
-
-pub fn Spot.new(point: Point) -> Spot { Spot { x: Fraction(point.x), y: Fraction(point.y) } }
-
-// Orders spots from west to east, and then from south to north.
-fn Spot.is_before(self, other: Spot) -> Bool {
-  order = @x.compare(other.x)
-  order < 0 or (order == 0 and @y.compare(other.y) < 0)
-}
 
 pub fn Corner.reverse(edit self) { swap(edit @incoming, edit @outgoing) }
 

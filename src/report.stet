@@ -7,10 +7,11 @@ import ./overlaps { Overlap }
 import ./plane { Point }
 import ./repair { Outcome }
 import ./ring { Place, enough_places }
+import ./spot { Spot }
 import ./survey { Fault }
 
 // In degrees, this is about a centimeter.
-const least_places_for_a_cut = 7
+const least_printed_places = 7
 
 pub type Report {
   details: Text = "",
@@ -97,15 +98,7 @@ fn describe_overlap(overlap: Overlap, features: [Feature], lines: scan.LineIndex
   first_share = "{overlap.first_share.words()} of feature {overlap.first + 1}"
   second_share = "{overlap.second_share.words()} of feature {overlap.second + 1}"
   "Feature {names[0]} overlaps feature {names[1]}:\n"
-    + "  {first_share} and {second_share}, at {locate_overlap(overlap)}\n"
-}
-
-fn locate_overlap(overlap: Overlap) -> Text {
-  places = max(overlap.places, least_places_for_a_cut)
-  factor = numeral.scale_factor(overlap.places, places)
-  x = overlap.westmost.x.times(factor).rounded(:half_even)
-  y = overlap.westmost.y.times(factor).rounded(:half_even)
-  write_point(Point { x, y }, places)
+    + "  {first_share} and {second_share}, at {write_rounded(overlap.westmost, overlap.places)}\n"
 }
 
 fn describe(fault: Fault, places: Places) -> Text {
@@ -134,13 +127,18 @@ fn list(spots: [Place], places: Places) -> Text {
 fn locate(spot: Place, places: Places) -> Text {
   match spot {
     :corner(point) => write_point(point, places)
-    :cut(edge, other) => {
-      extra_places = max(least_places_for_a_cut - places, 0)
-      write_point(edge.cut_point(other, extra_places), places + extra_places)
-    }
+    :cut(edge, other) => write_rounded(Spot.where_lines_meet(edge, other), places)
   }
 }
 
-fn write_point(point: Point, places: Size) -> Text {
+fn write_rounded(exact: Spot, places: Places) -> Text {
+  printed_places = max(places, least_printed_places)
+  factor = numeral.scale_factor(places, printed_places)
+  x = exact.x.times(factor).rounded(:half_even)
+  y = exact.y.times(factor).rounded(:half_even)
+  write_point(Point { x, y }, printed_places)
+}
+
+fn write_point(point: Point, places: Places) -> Text {
   "[{numeral.format(point.x.to_big(), places)}, {numeral.format(point.y.to_big(), places)}]"
 }
