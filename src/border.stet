@@ -1,22 +1,21 @@
 // Finds the ground that's inside two rings of different zones.
 //
-// One ring is taken to be nudged east by less than any distance, and north by far less than that.
+// One ring is taken to be nudged northeast, and so the other is nudged southwest as seen from it.
 // Then the two never touch or run together, and only cross cleanly. The nudge changes no area, and
 // the corners that it adds along a shared stretch cancel out.
 import ./bounds { Bounds, Index }
 import ./fraction { Fraction }
+import ./nudge { Nudge }
 import ./numeral { Places }
 import ./plane { Edge, Point }
 import ./region { Corner }
 import ./spot { Spot }
 import ./whole { Whole }
 
-// A ring that runs counterclockwise. Its corners are scaled by 10^`places`, which differs from zone
-// to zone. The boxes of its edges are rounded down to `box_places`, which all borders share.
+// A `Ring` is only compared within its feature, so it has one scale. A border is compared with
+// other zones', so it has two: its corners are scaled by 10^`places`, which is its zone's own, and
+// the boxes of its edges are rounded down to `box_places`, which all borders share.
 pub type Border { corners: List<Point>, places: Places, edge_index: Index, box_places: Places }
-
-// Which way a ring is nudged, as seen from the other.
-type Nudge = northeast | southwest
 
 // A border at the scale of a pair. Its corners are only scaled as they're needed, so that a long
 // border doesn't slow down each pair that it's in.
@@ -24,15 +23,9 @@ data Scaled { border: read Border, factor: Whole }
 
 // Takes the points of an open or a closed ring, which has no flaw and runs counterclockwise.
 pub fn Border.new(take points: List<Point>, places: Places, box_places: Places) -> Border {
-  var corners = points
-  corners.dedup()
-  if corners.first() == corners.last() { _ = corners.pop() }
-  rounded = rounded_down(corners, places, box_places)
-  boxes = List.filled_by(rounded.size, at => {
-    Bounds.around(rounded[at], rounded[(at + 1) % rounded.size])
-  })
-
-  Border { corners, places, edge_index: Index(boxes), box_places }
+  corners = plane.corners_of(points)
+  edge_index = Index.of_edges(rounded_down(corners, places, box_places))
+  Border { corners, places, edge_index, box_places }
 }
 
 // Rounding never puts two numbers in the opposite order, so boxes that meet still do afterward.
@@ -106,47 +99,18 @@ fn Scaled.corners_inside(
   inside
 }
 
-// Whether the first corner is inside the other ring, by counting the edges due east of it.
+// Whether the first corner is inside the other ring. It may be on it, and then the nudge decides.
 fn Scaled.starts_inside(self, other: Scaled, nudge: Nudge) -> Bool {
-  start = @edge(0).from
   rounded = rounded_down(@border.corners[..1], @border.places, @border.box_places)[0]
-  extent = other.border.extent()
-  if not extent.meets(Bounds.around(rounded, rounded)) { return false }
-  ray = Bounds.around(rounded, Point { x: extent.east, y: rounded.y })
-  passed = other.border.edge_index.search(ray).count(at => {
-    edge = other.edge(at)
-    match (is_south(start, nudge, edge.from), is_south(start, nudge, edge.to)) {
-      (false, true) => is_left(start, nudge, edge)
-      (true, false) => not is_left(start, nudge, edge)
-      else => false
-    }
-  })
-
-  passed % 2 == 1
-}
-
-fn is_south(point: Point, nudge: Nudge, other: Point) -> Bool {
-  if point.y == other.y { nudge == :southwest } else { point.y.is_below(other.y) }
-}
-
-// Whether a point is left of an edge's line, once it's nudged. It's never on the line then.
-fn is_left(point: Point, nudge: Nudge, edge: Edge) -> Bool {
-  side = plane.side(edge.from, edge.to, point)
-  if side != :in_line { return side == :left }
-  has_northeast_on_left = if edge.from.y == edge.to.y {
-    edge.from.x.is_below(edge.to.x)
-  } else {
-    edge.to.y.is_below(edge.from.y)
-  }
-
-  has_northeast_on_left == (nudge == :northeast)
+  nudge.is_inside(@edge(0).from, other.border.edge_index, rounded, at => other.edge(at))
 }
 
 // Where two edges cross, the shared ground's boundary turns onto the one that's going inside.
+// Unlike `Edge.cuts`, this counts edges that only meet, if the nudge takes one across the other.
 fn crossing(still: Edge, nudged: Edge) -> Corner? {
-  goes_inside = is_left(still.to, :southwest, nudged)
-  if is_left(still.from, :southwest, nudged) == goes_inside { return none }
-  if is_left(nudged.from, :northeast, still) == is_left(nudged.to, :northeast, still) {
+  goes_inside = Nudge.southwest.is_left(still.to, nudged)
+  if Nudge.southwest.is_left(still.from, nudged) == goes_inside { return none }
+  if Nudge.northeast.is_left(nudged.from, still) == Nudge.northeast.is_left(nudged.to, still) {
     return none
   }
 

@@ -109,6 +109,13 @@ pub fn Index.new(take boxes: List<Bounds>) -> Index {
   Index { levels }
 }
 
+// Has a box for the edge from each of a ring's corners.
+pub fn Index.of_edges(corners: [Point]) -> Index {
+  Index(List.filled_by(corners.size, at => {
+    Bounds.around(corners[at], corners[(at + 1) % corners.size])
+  }))
+}
+
 pub fn Index.box(self, at: Size) -> Bounds {
   claim at < @boxes().size and result == @boxes()[at]
 

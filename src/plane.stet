@@ -113,6 +113,13 @@ pub fn doubled_ring_area(points: [Point]) -> big.Integer {
   large.add(big.Integer.from_i128(small))
 }
 
+// Takes the points of an open or a closed ring, and drops those that make an edge of no length.
+pub fn corners_of(take points: List<Point>) -> List<Point> {
+  points.dedup()
+  if points.size > 1 and points.first() == points.last() { _ = points.pop() }
+  points
+}
+
 // Whether the point is on the edge, which includes its ends.
 pub fn Edge.has(self, point: Point) -> Bool {
   is_between(point.x, @from.x, @to.x)

@@ -3,6 +3,7 @@ part proofs/ring
 
 import big
 import ./bounds { Bounds, Index }
+import ./nudge { Nudge }
 import ./plane { Edge, Point, edge_of }
 
 // A scribbled ring can cross itself millions of times, so a search stops once it has more than
@@ -53,17 +54,11 @@ pub fn Ring.through(take points: List<Point>) -> Ring? {
 
   if points.is_empty() { return none }
   doubled_area = plane.doubled_ring_area(points)
-  var corners = points
-  corners.dedup()
-  if corners.size > 1 and corners.first() == corners.last() { _ = corners.pop() }
+  corners = plane.corners_of(points)
   if corners.size < 3 { return none }
   if corners.all(corner => plane.side(corners[0], corners[1], corner) == :in_line) { return none }
-
-  boxes = List.filled_by(corners.size, at => {
-    Bounds.around(corners[at], corners[(at + 1) % corners.size])
-  })
-
-  Ring { corners, edge_index: Index(boxes), doubled_area }
+  edge_index = Index.of_edges(corners)
+  Ring { corners, edge_index, doubled_area }
 }
 
 pub fn Ring.is_counterclockwise(self) -> Bool { @doubled_area.sign() > 0 }
@@ -117,19 +112,9 @@ pub fn Ring.spokes_at(self, center: Point) -> List<Spoke> {
   spokes
 }
 
-// Whether a point that isn't on the ring is inside it, by counting the edges due east of it.
+// Whether a point is inside the ring. It mustn't be on it, and then either nudge would do.
 pub fn Ring.encloses(self, point: Point) -> Bool {
-  if not @extent().meets(Bounds.around(point, point)) { return false }
-  passed = @edges_near(point, Point { x: @extent().east, y: point.y }).count(at => {
-    edge = @edge(at)
-    match (point.y.is_below(edge.from.y), point.y.is_below(edge.to.y)) {
-      (false, true) => plane.side(edge.from, edge.to, point) == :left
-      (true, false) => plane.side(edge.from, edge.to, point) == :right
-      else => false
-    }
-  })
-
-  passed % 2 == 1
+  Nudge.northeast.is_inside(point, @edge_index, point, at => @edge(at))
 }
 
 // Returns none if the inside is on the same side of every edge. The ring may still touch itself.
