@@ -6,6 +6,7 @@ import ./nesting { Polygon }
 import ./numeral { Places }
 import ./overlaps { Zone, ZoneRing }
 import ./plane { ExactPoint, Point }
+import ./reading { Reading, all_rings, are_outlines, scaled }
 import ./source { Patch }
 import ./survey { Fault, Layout }
 import ./writing
@@ -31,7 +32,7 @@ pub fn repair(feature: Feature) -> Outcome {
   // A feature that's passed as repaired, or as right already, has no ring that's filled completely.
   claim if not result.is_problem() and feature.read_areas() returns areas {
     last survey.survey returned :sound(layout)
-      and last places_needed returned places
+      and last reading.places_needed returned places
       and nesting.none_is_filled(layout.containers, sizes(all_rings(areas), places))
   }
 
@@ -59,7 +60,7 @@ pub fn repair(feature: Feature) -> Outcome {
   // the rings are rebuilt as it found them to lie.
   claim if feature.read_areas() returns areas {
     last survey.survey(outlines) returned found
-      and last places_needed returned places
+      and last reading.places_needed returned places
       and are_outlines(outlines, all_rings(areas), places)
       and match found {
         :faulty(faults) => result == :needs_redrawing(faults, places)
@@ -70,14 +71,15 @@ pub fn repair(feature: Feature) -> Outcome {
       }
   }
 
-  areas = feature.read_areas() catch problem { return :unreadable(problem) }
-  rings = rings_of(areas)
-  places = places_needed(rings)
-  match survey.survey(outlines_of(rings, places)) {
+  Reading { areas, outlines, places } = Reading.of(feature) catch problem {
+    return :unreadable(problem)
+  }
+
+  match survey.survey(outlines) {
     :faulty(faults) => :needs_redrawing(faults, places)
     :sound(layout) => {
-      prove layout.is_counterclockwise == directions(rings, places)
-      rebuild(areas, rings, nesting.arrange(layout.containers, ring_counts(areas)), layout)
+      prove layout.is_counterclockwise == directions(all_rings(areas), places)
+      rebuild(areas, nesting.arrange(layout.containers, ring_counts(areas)), layout)
     }
   }
 }
@@ -97,11 +99,8 @@ pub fn read_zone(feature: Feature, position: Size) -> Zone? {
       and are_outlines(zone.rings.map(ring => ring.points), all_rings(areas), zone.places)
   }
 
-  areas = feature.read_areas() catch _ { return none }
-  rings = rings_of(areas)
-  if rings.is_empty() { return none }
-  places = places_needed(rings)
-  outlines = outlines_of(rings, places)
+  Reading { outlines, places, .. } = Reading.of(feature) catch _ { return none }
+  if outlines.is_empty() { return none }
   :sound(layout) = survey.survey(outlines) else return none
   nested = List.filled_by(outlines.size, at => {
     ZoneRing { points: outlines[at], is_hole: layout.containers[at].size % 2 == 1 }
@@ -111,60 +110,6 @@ pub fn read_zone(feature: Feature, position: Size) -> Zone? {
 }
 
 fn ring_counts(areas: [Area]) -> List<Size> { areas.map(area => area.rings.size) }
-
-spec fn all_rings(areas: [Area]) -> [[Position]] { areas.flat_map(area => area.rings) }
-
-fn rings_of(areas: [Area]) -> List<[Position]> {
-  claim result == all_rings(areas)
-  claim result.size == areas.sum(area => area.rings.size)
-
-  var rings = List<[Position]>()
-  for area in areas {
-    for ring in area.rings { rings.push(ring) }
-  }
-
-  rings
-}
-
-spec fn are_enough(places: Int, ring: [Position]) -> Bool {
-  every position in ring {
-    position.x.places() <= places and position.y.places() <= places
-  }
-}
-
-fn places_needed(rings: [[Position]]) -> Places {
-  claim every ring in rings { are_enough(result, ring) }
-
-  var places: Places = 0
-  for ring in rings {
-    for position in ring {
-      places = max(places, max(position.x.places(), position.y.places()))
-    }
-  }
-
-  places
-}
-
-spec fn scaled(ring: [Position], places: Int) -> [ExactPoint] {
-  ring.map(position => ExactPoint { x: position.x.value(places), y: position.y.value(places) })
-}
-
-// Each ring has an outline with all of its points, at one scale that rounds none of them.
-spec fn are_outlines(outlines: [List<Point>], rings: [[Position]], places: Int) -> Bool {
-  outlines.size == rings.size and every at, ring in rings {
-    are_enough(places, ring) and plane.values(outlines[at]) == scaled(ring, places)
-  }
-}
-
-fn outlines_of(rings: [[Position]], places: Places) -> List<List<Point>> {
-  proved require every ring in rings { are_enough(places, ring) }
-
-  claim are_outlines(result, rings, places)
-
-  rings.map(ring => {
-    ring.map(position => Point { x: position.x.scaled(places), y: position.y.scaled(places) })
-  })
-}
 
 spec fn directions(rings: [[Position]], places: Int) -> [Bool] {
   rings.map(ring => plane.ring_area(scaled(ring, places)) > 0)
@@ -216,14 +161,8 @@ spec fn writes_out(
   }
 }
 
-// `rings` holds each area's rings in turn.
-fn rebuild(
-  areas: [Area],
-  rings: [[Position]],
-  arranged: [List<Polygon>],
-  layout: Layout,
-) -> Outcome {
-  proved require rings == all_rings(areas) and arranged.size == areas.size
+fn rebuild(areas: [Area], arranged: [List<Polygon>], layout: Layout) -> Outcome {
+  proved require arranged.size == areas.size
 
   claim writes_out(result, arranged, areas, layout)
   claim every patch in result.patches() {
@@ -232,6 +171,7 @@ fn rebuild(
     }
   }
 
+  rings = reading.rings_of(areas)
   var patches = List<Patch>()
   for at, area in areas {
     invariant every done in 0..at {
