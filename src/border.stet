@@ -6,36 +6,41 @@
 import ./bounds { Bounds, Index }
 import ./fraction { Fraction }
 import ./nudge { Nudge }
-import ./numeral { Places }
+import ./numeral { Decimals }
 import ./plane { Edge, Point }
 import ./region { Corner }
 import ./spot { Spot }
 import ./whole { Whole }
 
 // A `Ring` is only compared within its feature, so it has one scale. A border is compared with
-// other zones', so it has two: its corners are scaled by 10^`places`, which is its zone's own, and
-// the boxes of its edges are rounded down to `box_places`, which all borders share.
-pub type Border { corners: List<Point>, places: Places, edge_index: Index, box_places: Places }
+// other zones', so it has two: its corners are scaled by 10^`decimals`, which is its zone's own,
+// and the boxes of its edges are rounded down to `box_decimals`, which all borders share.
+pub type Border {
+  corners: List<Point>,
+  decimals: Decimals,
+  edge_index: Index,
+  box_decimals: Decimals,
+}
 
 // A border at the scale of a pair. Its corners are only scaled as they're needed, so that a long
 // border doesn't slow down each pair that it's in.
 data Scaled { border: read Border, factor: Whole }
 
 // Takes the points of an open or a closed ring, which has no flaw and runs counterclockwise.
-pub fn Border.new(take points: List<Point>, places: Places, box_places: Places) -> Border {
+pub fn Border.new(take points: List<Point>, decimals: Decimals, box_decimals: Decimals) -> Border {
   corners = plane.corners_of(points)
-  edge_index = Index.of_edges(rounded_down(corners, places, box_places))
-  Border { corners, places, edge_index, box_places }
+  edge_index = Index.of_edges(rounded_down(corners, decimals, box_decimals))
+  Border { corners, decimals, edge_index, box_decimals }
 }
 
 // Rounding never puts two numbers in the opposite order, so boxes that meet still do afterward.
-fn rounded_down(points: [Point], places: Places, new_places: Places) -> List<Point> {
-  if places <= new_places {
-    factor = numeral.scale_factor(places, new_places)
+fn rounded_down(points: [Point], decimals: Decimals, new_decimals: Decimals) -> List<Point> {
+  if decimals <= new_decimals {
+    factor = numeral.scale_factor(decimals, new_decimals)
     return points.map(point => point.times(factor))
   }
 
-  divisor = numeral.scale_factor(new_places, places)
+  divisor = numeral.scale_factor(new_decimals, decimals)
   points.map(point => Point {
     x: Fraction(point.x, divisor).rounded(:floor),
     y: Fraction(point.y, divisor).rounded(:floor),
@@ -46,13 +51,13 @@ pub fn Border.extent(self) -> Bounds { @edge_index.extent() }
 
 // Returns the corners of the ground that's inside both rings, at the finer of their two scales.
 pub fn shared_corners(first: Border, second: Border) -> List<Corner> {
-  require first.box_places == second.box_places
+  require first.box_decimals == second.box_decimals
 
   // Walking the shorter ring keeps a city's outline quick.
   if second.corners.size < first.corners.size { return shared_corners(second, first) }
-  places = max(first.places, second.places)
-  still = Scaled { border: first, factor: numeral.scale_factor(first.places, places) }
-  nudged = Scaled { border: second, factor: numeral.scale_factor(second.places, places) }
+  decimals = max(first.decimals, second.decimals)
+  still = Scaled { border: first, factor: numeral.scale_factor(first.decimals, decimals) }
+  nudged = Scaled { border: second, factor: numeral.scale_factor(second.decimals, decimals) }
   var corners = List<Corner>()
   var first_crossings = Map<Size, Int>()
   var second_crossings = Map<Size, Int>()
@@ -101,7 +106,7 @@ fn Scaled.corners_inside(
 
 // Whether the first corner is inside the other ring. It may be on it, and then the nudge decides.
 fn Scaled.starts_inside(self, other: Scaled, nudge: Nudge) -> Bool {
-  rounded = rounded_down(@border.corners[..1], @border.places, @border.box_places)[0]
+  rounded = rounded_down(@border.corners[..1], @border.decimals, @border.box_decimals)[0]
   nudge.is_inside(@edge(0).from, other.border.edge_index, rounded, at => other.edge(at))
 }
 

@@ -38,7 +38,7 @@ test "rings that only touch share nothing, on any side" {
 }
 
 test "rings of different scales are compared exactly, however their boxes are rounded" {
-  box_places = each(0, 1, 3, 30)
-  sliver = Border(points("3999,0 8000,0 8000,4000 3999,4000"), 3, box_places)
-  expect has_area(shared_corners(Border(points(square), 0, box_places), sliver), 4000)
+  box_decimals = each(0, 1, 3, 30)
+  sliver = Border(points("3999,0 8000,0 8000,4000 3999,4000"), 3, box_decimals)
+  expect has_area(shared_corners(Border(points(square), 0, box_decimals), sliver), 4000)
 }

@@ -6,13 +6,14 @@ import ./whole { Small, Whole }
 
 // How far from the decimal point a digit may be. This is enough to write out any double in full,
 // and keeps a number such as 1e999999999 from taking all of the memory.
-pub const max_places = 1100
+pub const max_reach = 1100
 
-pub type Places = Int where 0 <= it <= max_places
+// A number of digits after the decimal point.
+pub type Decimals = Int where 0 <= it <= max_reach
 
 // The number `digits` × 10^`exponent`. The digits don't end in 0, and zero has an exponent of 0, so
 // `==` compares values.
-pub type Numeral { digits: Whole, exponent: Int } where -max_places <= exponent <= max_places
+pub type Numeral { digits: Whole, exponent: Int } where -max_reach <= exponent <= max_reach
 
 // What a number's text says: its sign, all of its digits, and the power of ten of the last one.
 spec data Spelling { sign: Int, digits: List<u8>, exponent: Int, has_valid_power: Bool }
@@ -30,11 +31,11 @@ spec fn spelling_of(written: [u8]) -> Spelling {
   }
 }
 
-// Whether `scaled` is the written number × 10^`places`, with nothing rounded. A `power` is 1 if its
-// exponent is negative, so only one side is multiplied.
-pub spec fn is_exactly(scaled: Int, written: [u8], places: Int) -> Bool {
+// Whether `scaled` is the written number × 10^`decimals`, with nothing rounded. A `power` is 1 if
+// its exponent is negative, so only one side is multiplied.
+pub spec fn is_exactly(scaled: Int, written: [u8], decimals: Int) -> Bool {
   spelling = spelling_of(written)
-  shift = spelling.exponent + places
+  shift = spelling.exponent + decimals
   scaled * Int(10).power(-shift)
     == spelling.sign * value_of_digits(spelling.digits, 10) * Int(10).power(shift)
 }
@@ -45,19 +46,19 @@ pub proof fn exact_examples() {
   claim not is_exactly(3, "0.31", 1) and not is_exactly(1, "-1", 0)
 }
 
-// The number × 10^`places`, if that's at least as many places as it has.
-pub spec fn Numeral.value(self, places: Int) -> Int {
-  @digits.value() * Int(10).power(@exponent + places)
+// The number × 10^`decimals`, if that's at least as many decimals as it has.
+pub spec fn Numeral.value(self, decimals: Int) -> Int {
+  @digits.value() * Int(10).power(@exponent + decimals)
 }
 
 // Whether this is the written number, at each scale that it can be given.
 pub spec fn Numeral.is_written(self, written: [u8]) -> Bool {
-  every places: Places {
-    if places >= @places() { is_exactly(@value(places), written, places) }
+  every decimals: Decimals {
+    if decimals >= @decimals() { is_exactly(@value(decimals), written, decimals) }
   }
 }
 
-// Reads a valid JSON number. Returns none if it has a digit beyond `max_places`.
+// Reads a valid JSON number. Returns none if it has a digit beyond `max_reach`.
 pub fn Numeral.parse(written: Str) -> Numeral? {
   claim if result is some(number) { number.is_written(written) }
 
@@ -66,7 +67,7 @@ pub fn Numeral.parse(written: Str) -> Numeral? {
   claim if result is none and spelling.has_valid_power {
     any at, digit in spelling.digits {
       digit != '0'
-        and not -max_places <= spelling.exponent + spelling.digits.size - 1 - at < max_places
+        and not -max_reach <= spelling.exponent + spelling.digits.size - 1 - at < max_reach
     }
   }
 
@@ -83,7 +84,7 @@ pub fn Numeral.parse(written: Str) -> Numeral? {
   last = all_digits.bytes.find_last_where(digit => digit != '0') else panic("a digit isn't 0")
   significant = all_digits[first..last + 1]
   exponent = try (try (power else "0").to_int()).checked_add(before_point.size - last - 1)
-  if exponent < -max_places or exponent > max_places - significant.size { return none }
+  if exponent < -max_reach or exponent > max_reach - significant.size { return none }
   number = Numeral {
     digits: parse_digits(significant, is_negative: written.starts_with("-")),
     exponent,
@@ -97,10 +98,10 @@ pub fn Numeral.parse(written: Str) -> Numeral? {
     leading_zeros_add_nothing(all_digits.bytes[..last + 1], first)
   }
 
-  prove every places: Places {
-    if places >= number.places() { is_exactly(number.value(places), written, places) }
+  prove every decimals: Decimals {
+    if decimals >= number.decimals() { is_exactly(number.value(decimals), written, decimals) }
   } by {
-    zeros_move_to_exponent(number, written, zeros, places)
+    zeros_move_to_exponent(number, written, zeros, decimals)
   }
 
   number
@@ -118,15 +119,15 @@ fn parse_digits(digits: Str, is_negative: Bool) -> Whole {
 }
 
 // How many digits it needs after the decimal point.
-pub fn Numeral.places(self) -> Places { max(-@exponent, 0) }
+pub fn Numeral.decimals(self) -> Decimals { max(-@exponent, 0) }
 
-// Returns the number × 10^`places`.
-pub fn Numeral.scaled(self, places: Places) -> Whole {
-  require places >= @places()
+// Returns the number × 10^`decimals`.
+pub fn Numeral.scaled(self, decimals: Decimals) -> Whole {
+  require decimals >= @decimals()
 
-  claim result.value() == @value(places)
+  claim result.value() == @value(decimals)
 
-  shift = @exponent + places
+  shift = @exponent + decimals
   if @digits is :small(digits)
       and Int(10).checked_pow(shift) is some(factor)
       and digits.checked_mul(factor) is some(product)
@@ -143,19 +144,19 @@ pub fn power_of_ten(exponent: Size) -> big.Integer {
   big.Integer.from_int(10).pow(exponent)
 }
 
-// What a number that's scaled by 10^`places` is multiplied by, to give it more places.
-pub fn scale_factor(places: Places, more_places: Places) -> Whole {
-  require places <= more_places
+// What a number that's scaled by 10^`decimals` is multiplied by, to give it more decimals.
+pub fn scale_factor(decimals: Decimals, more_decimals: Decimals) -> Whole {
+  require decimals <= more_decimals
 
-  claim result.value() == Int(10).power(more_places - places)
+  claim result.value() == Int(10).power(more_decimals - decimals)
 
-  Numeral { digits: :small(1), exponent: -places }.scaled(more_places)
+  Numeral { digits: :small(1), exponent: -decimals }.scaled(more_decimals)
 }
 
-// Writes `scaled` ÷ 10^`places` as a decimal, with no needless zeros.
-pub fn format(scaled: big.Integer, places: Size) -> Text {
-  digits = scaled.abs().decimal().pad_start(places + 1, '0')
-  point = digits.size - places
+// Writes `scaled` ÷ 10^`decimals` as a decimal, with no needless zeros.
+pub fn format(scaled: big.Integer, decimals: Size) -> Text {
+  digits = scaled.abs().decimal().pad_start(decimals + 1, '0')
+  point = digits.size - decimals
   sign = if scaled.negative { "-" } else { "" }
   last = digits[point..].bytes.find_last_where(digit => digit != '0')
     else return "{sign}{digits[..point]}"

@@ -1,6 +1,6 @@
 fn plainly(written: Str) -> Text? {
   number = try Numeral.parse(written)
-  format(number.scaled(number.places()).to_big(), number.places())
+  format(number.scaled(number.decimals()).to_big(), number.decimals())
 }
 
 expect plainly("-122.4194000") == "-122.4194"
@@ -27,10 +27,10 @@ test "digits reach as far as the limit, and no further" {
   ) is none
 }
 
-test "scaling keeps the order of numbers, small or large" (a: Int, b: Int, places: u8) {
-  first = (try Numeral.parse("{a}")).scaled(places)
-  second = (try Numeral.parse("{b}")).scaled(places)
+test "scaling keeps the order of numbers, small or large" (a: Int, b: Int, decimals: u8) {
+  first = (try Numeral.parse("{a}")).scaled(decimals)
+  second = (try Numeral.parse("{b}")).scaled(decimals)
   expect first.is_below(second) == (a < b)
   expect (first == second) == (a == b)
-  expect format(first.to_big(), places) == "{a}"
+  expect format(first.to_big(), decimals) == "{a}"
 }

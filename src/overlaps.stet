@@ -5,7 +5,7 @@
 import parallel
 import ./border { Border }
 import ./bounds
-import ./numeral { Places }
+import ./numeral { Decimals }
 import ./plane { Point }
 import ./region { Corner }
 import ./share { Share }
@@ -13,22 +13,22 @@ import ./spot { Spot }
 import ./whole { Whole }
 
 // In degrees this is a tenth of a millimeter, and any map in meters still has small numbers.
-const least_places_for_boxes = 9
+const least_box_decimals = 9
 
-// The rings of a feature that has no fault, scaled by 10^`places`. `feature` is its position.
-pub data Zone { feature: Size, rings: List<ZoneRing>, places: Places }
+// The rings of a feature that has no fault, scaled by 10^`decimals`. `feature` is its position.
+pub data Zone { feature: Size, rings: List<ZoneRing>, decimals: Decimals }
 
 // The ring may be open, and may run either way.
 pub data ZoneRing { points: List<Point>, is_hole: Bool }
 
-// `first` and `second` are the features' positions. `westmost` is scaled by 10^`places`.
+// `first` and `second` are the features' positions. `westmost` is scaled by 10^`decimals`.
 pub data Overlap {
   first: Size,
   second: Size,
   first_share: Share,
   second_share: Share,
   westmost: Spot,
-  places: Places,
+  decimals: Decimals,
 }
 
 // A ring that's ready to be compared. `zone` is its zone's position.
@@ -102,7 +102,7 @@ fn pieces_of(zones: [Zone]) -> List<Piece> {
     every earlier in 0..at { result[earlier].zone <= piece.zone }
   }
 
-  box_places = places_for_boxes(zones)
+  box_decimals = decimals_for_boxes(zones)
   var pieces = List<Piece>()
   for at, zone in zones {
     for ring in zone.rings {
@@ -110,7 +110,7 @@ fn pieces_of(zones: [Zone]) -> List<Piece> {
       points = if is_clockwise { ring.points.reversed() } else { ring.points }
       pieces.push(Piece {
         zone: at,
-        border: Border(points, zone.places, box_places),
+        border: Border(points, zone.decimals, box_decimals),
         is_hole: ring.is_hole,
       })
     }
@@ -120,9 +120,9 @@ fn pieces_of(zones: [Zone]) -> List<Piece> {
 }
 
 // This only affects speed. With the median, a few zones of very many decimals don't slow the rest.
-fn places_for_boxes(zones: [Zone]) -> Places {
-  median = zones.map(zone => zone.places).sorted().get(zones.size / 2) else 0
-  max(median, least_places_for_boxes)
+fn decimals_for_boxes(zones: [Zone]) -> Decimals {
+  median = zones.map(zone => zone.decimals).sorted().get(zones.size / 2) else 0
+  max(median, least_box_decimals)
 }
 
 fn Zone.doubled_area(self) -> Whole {
@@ -177,9 +177,9 @@ fn measure(corners: [Corner], pair: (Size, Size), zones: [Zone], areas: [Whole])
   shared = region.doubled_area(corners)
   if shared.is_zero() { return none }
   (first, second) = pair
-  places = max(zones[first].places, zones[second].places)
+  decimals = max(zones[first].decimals, zones[second].decimals)
   shares = [first, second].map(at => {
-    factor = numeral.scale_factor(zones[at].places, places)
+    factor = numeral.scale_factor(zones[at].decimals, decimals)
     Share.of(shared, areas[at].times(factor).times(factor))
   })
 
@@ -189,6 +189,6 @@ fn measure(corners: [Corner], pair: (Size, Size), zones: [Zone], areas: [Whole])
     first_share: shares[0],
     second_share: shares[1],
     westmost: region.westmost(corners) else panic("ground that has an area has a corner"),
-    places,
+    decimals,
   }
 }

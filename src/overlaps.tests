@@ -7,7 +7,7 @@ fn overlaps_among(written: [Str]) -> List<Text> {
     rings: written[at].split(';').map(ring => {
       ZoneRing { points: points(ring.trim_prefix(" - ")), is_hole: ring.starts_with(" - ") }
     }),
-    places: 0,
+    decimals: 0,
   })
 
   find_overlaps(zones).map(found => {

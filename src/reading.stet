@@ -1,18 +1,18 @@
 // Reads a feature's rings as whole points, which is the first step both in repairing it and in
 // comparing it with other zones.
 import ./geojson { Area, Feature, Position }
-import ./numeral { Places }
+import ./numeral { Decimals }
 import ./plane { ExactPoint, Point }
 
-// `outlines` holds each area's rings in turn, with their points scaled by 10^`places`.
-pub data Reading { areas: List<Area>, outlines: List<List<Point>>, places: Places }
+// `outlines` holds each area's rings in turn, with their points scaled by 10^`decimals`.
+pub data Reading { areas: List<Area>, outlines: List<List<Point>>, decimals: Decimals }
 
 pub fn Reading.of(feature: Feature) -> Reading {
   areas = feature.read_areas()
   rings = rings_of(areas)
-  places = places_needed(rings)
-  outlines = outlines_of(rings, places)
-  Reading { areas, outlines, places }
+  decimals = decimals_needed(rings)
+  outlines = outlines_of(rings, decimals)
+  Reading { areas, outlines, decimals }
 }
 
 pub spec fn all_rings(areas: [Area]) -> [[Position]] { areas.flat_map(area => area.rings) }
@@ -29,42 +29,42 @@ pub fn rings_of(areas: [Area]) -> List<[Position]> {
   rings
 }
 
-spec fn are_enough(places: Int, ring: [Position]) -> Bool {
+spec fn are_enough(decimals: Int, ring: [Position]) -> Bool {
   every position in ring {
-    position.x.places() <= places and position.y.places() <= places
+    position.x.decimals() <= decimals and position.y.decimals() <= decimals
   }
 }
 
-fn places_needed(rings: [[Position]]) -> Places {
+fn decimals_needed(rings: [[Position]]) -> Decimals {
   claim every ring in rings { are_enough(result, ring) }
 
-  var places: Places = 0
+  var decimals: Decimals = 0
   for ring in rings {
     for position in ring {
-      places = max(places, max(position.x.places(), position.y.places()))
+      decimals = max(decimals, max(position.x.decimals(), position.y.decimals()))
     }
   }
 
-  places
+  decimals
 }
 
-pub spec fn scaled(ring: [Position], places: Int) -> [ExactPoint] {
-  ring.map(position => ExactPoint { x: position.x.value(places), y: position.y.value(places) })
+pub spec fn scaled(ring: [Position], decimals: Int) -> [ExactPoint] {
+  ring.map(position => ExactPoint { x: position.x.value(decimals), y: position.y.value(decimals) })
 }
 
 // Each ring has an outline with all of its points, at one scale that rounds none of them.
-pub spec fn are_outlines(outlines: [List<Point>], rings: [[Position]], places: Int) -> Bool {
+pub spec fn are_outlines(outlines: [List<Point>], rings: [[Position]], decimals: Int) -> Bool {
   outlines.size == rings.size and every at, ring in rings {
-    are_enough(places, ring) and plane.values(outlines[at]) == scaled(ring, places)
+    are_enough(decimals, ring) and plane.values(outlines[at]) == scaled(ring, decimals)
   }
 }
 
-fn outlines_of(rings: [[Position]], places: Places) -> List<List<Point>> {
-  proved require every ring in rings { are_enough(places, ring) }
+fn outlines_of(rings: [[Position]], decimals: Decimals) -> List<List<Point>> {
+  proved require every ring in rings { are_enough(decimals, ring) }
 
-  claim are_outlines(result, rings, places)
+  claim are_outlines(result, rings, decimals)
 
   rings.map(ring => {
-    ring.map(position => Point { x: position.x.scaled(places), y: position.y.scaled(places) })
+    ring.map(position => Point { x: position.x.scaled(decimals), y: position.y.scaled(decimals) })
   })
 }

@@ -3,7 +3,7 @@ part proofs/repair
 
 import ./geojson { Area, Feature, Malformed, Position }
 import ./nesting { Polygon }
-import ./numeral { Places }
+import ./numeral { Decimals }
 import ./overlaps { Zone, ZoneRing }
 import ./plane { ExactPoint, Point }
 import ./reading { Reading, all_rings, are_outlines, scaled }
@@ -12,11 +12,11 @@ import ./survey { Fault, Layout }
 import ./writing
 
 // Only a repair has patches, so every other feature stays as it was. The points in `faults` are
-// scaled by 10^`places`.
+// scaled by 10^`decimals`.
 pub type Outcome =
   | unchanged
   | repaired(List<Patch>)
-  | needs_redrawing(faults: List<Fault>, places: Places)
+  | needs_redrawing(faults: List<Fault>, decimals: Decimals)
   | unreadable(Malformed)
 
 pub spec fn Outcome.patches(self) -> [Patch] {
@@ -32,8 +32,8 @@ pub fn repair(feature: Feature) -> Outcome {
   // A feature that's passed as repaired, or as right already, has no ring that's filled completely.
   claim if not result.is_problem() and feature.read_areas() returns areas {
     last survey.survey returned :sound(layout)
-      and last reading.places_needed returned places
-      and nesting.none_is_filled(layout.containers, sizes(all_rings(areas), places))
+      and last reading.decimals_needed returned decimals
+      and nesting.none_is_filled(layout.containers, sizes(all_rings(areas), decimals))
   }
 
   // A feature whose polygon has a point of more than four numbers is always left as unreadable.
@@ -60,25 +60,25 @@ pub fn repair(feature: Feature) -> Outcome {
   // the rings are rebuilt as it found them to lie.
   claim if feature.read_areas() returns areas {
     last survey.survey(outlines) returned found
-      and last reading.places_needed returned places
-      and are_outlines(outlines, all_rings(areas), places)
+      and last reading.decimals_needed returned decimals
+      and are_outlines(outlines, all_rings(areas), decimals)
       and match found {
-        :faulty(faults) => result == :needs_redrawing(faults, places)
-        :sound(layout) => layout.is_counterclockwise == directions(all_rings(areas), places)
+        :faulty(faults) => result == :needs_redrawing(faults, decimals)
+        :sound(layout) => layout.is_counterclockwise == directions(all_rings(areas), decimals)
           and last nesting.arrange returned arranged
           and nesting.is_arranged(arranged, layout.containers, ring_counts(areas))
           and writes_out(result, arranged, areas, layout)
       }
   }
 
-  Reading { areas, outlines, places } = Reading.of(feature) catch problem {
+  Reading { areas, outlines, decimals } = Reading.of(feature) catch problem {
     return :unreadable(problem)
   }
 
   match survey.survey(outlines) {
-    :faulty(faults) => :needs_redrawing(faults, places)
+    :faulty(faults) => :needs_redrawing(faults, decimals)
     :sound(layout) => {
-      prove layout.is_counterclockwise == directions(all_rings(areas), places)
+      prove layout.is_counterclockwise == directions(all_rings(areas), decimals)
       rebuild(areas, nesting.arrange(layout.containers, ring_counts(areas)), layout)
     }
   }
@@ -96,42 +96,42 @@ pub fn read_zone(feature: Feature, position: Size) -> Zone? {
   claim if result is some(zone) {
     zone.feature == position
       and feature.read_areas() returns areas
-      and are_outlines(zone.rings.map(ring => ring.points), all_rings(areas), zone.places)
+      and are_outlines(zone.rings.map(ring => ring.points), all_rings(areas), zone.decimals)
   }
 
-  Reading { outlines, places, .. } = Reading.of(feature) catch _ { return none }
+  Reading { outlines, decimals, .. } = Reading.of(feature) catch _ { return none }
   if outlines.is_empty() { return none }
   :sound(layout) = survey.survey(outlines) else return none
   nested = List.filled_by(outlines.size, at => {
     ZoneRing { points: outlines[at], is_hole: layout.containers[at].size % 2 == 1 }
   })
 
-  Zone { feature: position, rings: nested, places }
+  Zone { feature: position, rings: nested, decimals }
 }
 
 fn ring_counts(areas: [Area]) -> List<Size> { areas.map(area => area.rings.size) }
 
-spec fn directions(rings: [[Position]], places: Int) -> [Bool] {
-  rings.map(ring => plane.ring_area(scaled(ring, places)) > 0)
+spec fn directions(rings: [[Position]], decimals: Int) -> [Bool] {
+  rings.map(ring => plane.ring_area(scaled(ring, decimals)) > 0)
 }
 
-spec fn sizes(rings: [[Position]], places: Int) -> [Int] {
-  rings.map(ring => plane.ring_area(scaled(ring, places)).abs())
+spec fn sizes(rings: [[Position]], decimals: Int) -> [Int] {
+  rings.map(ring => plane.ring_area(scaled(ring, decimals)).abs())
 }
 
 // Whichever way a ring was drawn, it's written closed, never clockwise if it's a boundary, and
 // never counterclockwise if it's a hole.
-pub proof fn rings_face_the_right_way(rings: [[Position]], places: Int, at: Int) {
+pub proof fn rings_face_the_right_way(rings: [[Position]], decimals: Int, at: Int) {
   require 0 <= at < rings.size, rings[at].size > 0
 
-  boundary = writing.facing(true, rings, directions(rings, places), at)
-  hole = writing.facing(false, rings, directions(rings, places), at)
-  area = plane.ring_area(scaled(rings[at], places))
-  claim plane.ring_area(scaled(boundary, places)) == area.abs()
-  claim plane.ring_area(scaled(hole, places)) == -area.abs()
+  boundary = writing.facing(true, rings, directions(rings, decimals), at)
+  hole = writing.facing(false, rings, directions(rings, decimals), at)
+  area = plane.ring_area(scaled(rings[at], decimals))
+  claim plane.ring_area(scaled(boundary, decimals)) == area.abs()
+  claim plane.ring_area(scaled(hole, decimals)) == -area.abs()
   claim every ring in [boundary, hole] { writing.is_same_place(ring[0], ring[ring.size - 1]) }
 
-  mending_keeps_the_area(rings[at], places)
+  mending_keeps_the_area(rings[at], decimals)
 }
 
 spec fn texts(polygons: [Polygon], areas: [Area], layout: Layout) -> [[u8]] {

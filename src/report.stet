@@ -2,7 +2,7 @@
 import printf
 import scan
 import ./geojson { Feature }
-import ./numeral { Places }
+import ./numeral { Decimals }
 import ./overlaps { Overlap }
 import ./plane { Point }
 import ./repair { Outcome }
@@ -11,7 +11,7 @@ import ./spot { Spot }
 import ./survey { Fault }
 
 // In degrees, this is about a centimeter.
-const least_printed_places = 7
+const least_printed_decimals = 7
 
 pub type Report {
   details: Text = "",
@@ -36,10 +36,10 @@ pub fn Report.add(edit self, feature: Feature, line: Int, outcome: Outcome) {
       @left += 1
       @details.add("{title(feature, @total(), line)} can't be read: {problem.message}\n")
     }
-    :needs_redrawing(faults, places) => {
+    :needs_redrawing(faults, decimals) => {
       @left += 1
       @details.add("{title(feature, @total(), line)} needs redrawing:\n")
-      for fault in faults { @details.add("  {describe(fault, places)}\n") }
+      for fault in faults { @details.add("  {describe(fault, decimals)}\n") }
     }
   }
 }
@@ -98,47 +98,47 @@ fn describe_overlap(overlap: Overlap, features: [Feature], lines: scan.LineIndex
   first_share = "{overlap.first_share.words()} of feature {overlap.first + 1}"
   second_share = "{overlap.second_share.words()} of feature {overlap.second + 1}"
   "Feature {names[0]} overlaps feature {names[1]}:\n"
-    + "  {first_share} and {second_share}, at {write_rounded(overlap.westmost, overlap.places)}\n"
+    + "  {first_share} and {second_share}, at {write_rounded(overlap.westmost, overlap.decimals)}\n"
 }
 
-fn describe(fault: Fault, places: Places) -> Text {
+fn describe(fault: Fault, decimals: Decimals) -> Text {
   match fault {
     :no_area(at) => "ring {at + 1} encloses no area"
-    :crosses_itself(at, spots) => "ring {at + 1} crosses itself at {list(spots, places)}"
-    :doubles_back(at, spots) => "ring {at + 1} doubles back on itself at {list(spots, places)}"
-    :crossing(a, b, spots) => "ring {a + 1} crosses ring {b + 1} at {list(spots, places)}"
+    :crosses_itself(at, places) => "ring {at + 1} crosses itself at {list(places, decimals)}"
+    :doubles_back(at, places) => "ring {at + 1} doubles back on itself at {list(places, decimals)}"
+    :crossing(a, b, places) => "ring {a + 1} crosses ring {b + 1} at {list(places, decimals)}"
     :same_area(a, b) => "rings {a + 1} and {b + 1} enclose the same area"
     :filled(at) => "ring {at + 1} is filled completely by the rings inside it"
     :in_pieces(at, point) => "ring {at + 1} and earlier open rings may be pieces of one boundary, "
-      + "meeting at {write_point(point, places)}"
+      + "meeting at {write_point(point, decimals)}"
   }
 }
 
 // Places are compared as they're printed, since different ones may be rounded alike.
-fn list(spots: [Place], places: Places) -> Text {
+fn list(places: [Place], decimals: Decimals) -> Text {
   var listed = List<Text>()
-  count = min(spots.size, enough_places)
-  for spot in spots[..count] { listed.push_unique(locate(spot, places)) }
-  has_more =
-    ring.stopped_early(spots) or spots[count..].any(spot => not listed.has(locate(spot, places)))
+  count = min(places.size, enough_places)
+  for place in places[..count] { listed.push_unique(locate(place, decimals)) }
+  has_more = ring.stopped_early(places)
+    or places[count..].any(place => not listed.has(locate(place, decimals)))
   listed.join(", ") + if has_more { " and more places" } else { "" }
 }
 
-fn locate(spot: Place, places: Places) -> Text {
-  match spot {
-    :corner(point) => write_point(point, places)
-    :cut(edge, other) => write_rounded(Spot.where_lines_meet(edge, other), places)
+fn locate(place: Place, decimals: Decimals) -> Text {
+  match place {
+    :corner(point) => write_point(point, decimals)
+    :cut(edge, other) => write_rounded(Spot.where_lines_meet(edge, other), decimals)
   }
 }
 
-fn write_rounded(exact: Spot, places: Places) -> Text {
-  printed_places = max(places, least_printed_places)
-  factor = numeral.scale_factor(places, printed_places)
+fn write_rounded(exact: Spot, decimals: Decimals) -> Text {
+  printed_decimals = max(decimals, least_printed_decimals)
+  factor = numeral.scale_factor(decimals, printed_decimals)
   x = exact.x.times(factor).rounded(:half_even)
   y = exact.y.times(factor).rounded(:half_even)
-  write_point(Point { x, y }, printed_places)
+  write_point(Point { x, y }, printed_decimals)
 }
 
-fn write_point(point: Point, places: Places) -> Text {
-  "[{numeral.format(point.x.to_big(), places)}, {numeral.format(point.y.to_big(), places)}]"
+fn write_point(point: Point, decimals: Decimals) -> Text {
+  "[{numeral.format(point.x.to_big(), decimals)}, {numeral.format(point.y.to_big(), decimals)}]"
 }

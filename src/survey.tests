@@ -23,21 +23,21 @@ test "one fault doesn't hide another" {
 // quarter of a cell is wholly inside or outside, and rings very often touch.
 const grid_size = 5
 
-data Spot { x: Int, y: Int }
+data GridPoint { x: Int, y: Int }
 
-fn random_drawing(edit rng: random.Rng) -> List<Spot> {
+fn random_drawing(edit rng: random.Rng) -> List<GridPoint> {
   size = 1 + rng.below(grid_size)
   west = rng.below(grid_size - size + 1)
   south = rng.below(grid_size - size + 1)
   stops = List.filled_by(3 + rng.below(4), _ => {
-    Spot { x: west + rng.below(size + 1), y: south + rng.below(size + 1) }
+    GridPoint { x: west + rng.below(size + 1), y: south + rng.below(size + 1) }
   })
 
-  var drawing = List<Spot>()
+  var drawing = List<GridPoint>()
   for (from, to) in sides_of(stops) {
     slant = min((to.x - from.x).abs(), (to.y - from.y).abs())
     drawing.push(from)
-    drawing.push(Spot {
+    drawing.push(GridPoint {
       x: from.x + slant * (to.x - from.x).sign(),
       y: from.y + slant * (to.y - from.y).sign(),
     })
@@ -46,12 +46,12 @@ fn random_drawing(edit rng: random.Rng) -> List<Spot> {
   drawing
 }
 
-fn sides_of(drawing: [Spot]) -> List<(Spot, Spot)> {
+fn sides_of(drawing: [GridPoint]) -> List<(GridPoint, GridPoint)> {
   List.filled_by(drawing.size, at => (drawing[at], drawing[(at + 1) % drawing.size]))
 }
 
 // How many times the drawing winds around each quarter of each cell, counted from the north.
-fn paint(drawing: [Spot]) -> List<Int> {
+fn paint(drawing: [GridPoint]) -> List<Int> {
   sides = sides_of(drawing)
   var windings = List<Int>()
   for cell in 0..grid_size * grid_size {
@@ -69,7 +69,7 @@ fn paint(drawing: [Spot]) -> List<Int> {
   windings
 }
 
-fn is_retraced(drawing: [Spot]) -> Bool {
+fn is_retraced(drawing: [GridPoint]) -> Bool {
   var middles = List<(Int, Int, Int)>()
   for (from, to) in sides_of(drawing) {
     (across, up) = ((to.x - from.x).sign(), (to.y - from.y).sign())
@@ -83,44 +83,47 @@ fn is_retraced(drawing: [Spot]) -> Bool {
 }
 
 // Paint can't show that a propeller crosses itself. None is drawn here, and ring.tests has one.
-fn is_well_drawn(drawing: [Spot]) -> Bool {
+fn is_well_drawn(drawing: [GridPoint]) -> Bool {
   windings = Set.of(paint(drawing) + [0])
   windings.size == 2 and (windings.has(1) or windings.has(-1)) and not is_retraced(drawing)
 }
 
-fn spot_at(corner: Point) -> Spot {
+fn grid_point(corner: Point) -> GridPoint {
   (:small(x), :small(y)) = (corner.x, corner.y) else panic("the grid is small")
-  Spot { x, y }
+  GridPoint { x, y }
 }
 
-fn turn(a: Spot, b: Spot, c: Spot) -> Int { (b.x - a.x) * (c.y - a.y) - (b.y - a.y) * (c.x - a.x) }
+fn turn(a: GridPoint, b: GridPoint, c: GridPoint) -> Int {
+  (b.x - a.x) * (c.y - a.y) - (b.y - a.y) * (c.x - a.x)
+}
 
-fn passes_through(drawing: [Spot], spot: Spot) -> Bool {
+fn passes_through(drawing: [GridPoint], at: GridPoint) -> Bool {
   sides_of(drawing).any(((from, to)) => {
-    turn(from, to, spot) == 0
-      and (from.x - spot.x) * (to.x - spot.x) + (from.y - spot.y) * (to.y - spot.y) <= 0
+    turn(from, to, at) == 0
+      and (from.x - at.x) * (to.x - at.x) + (from.y - at.y) * (to.y - at.y) <= 0
   })
 }
 
-fn is_cut(first: [Spot], edge: Edge, second: [Spot], other: Edge) -> Bool {
-  (a, b, c, d) = (spot_at(edge.from), spot_at(edge.to), spot_at(other.from), spot_at(other.to))
+fn is_cut(first: [GridPoint], edge: Edge, second: [GridPoint], other: Edge) -> Bool {
+  (a, b, c, d) =
+    (grid_point(edge.from), grid_point(edge.to), grid_point(other.from), grid_point(other.to))
   sides_of(first).has((a, b))
     and sides_of(second).has((c, d))
     and turn(a, b, c) * turn(a, b, d) < 0
     and turn(c, d, a) * turn(c, d, b) < 0
 }
 
-fn are_on_both(places: [Place], first: [Spot], second: [Spot]) -> Bool {
+fn are_on_both(places: [Place], first: [GridPoint], second: [GridPoint]) -> Bool {
   not places.is_empty() and places.all(place => match place {
-    :corner(at) => passes_through(first, spot_at(at)) and passes_through(second, spot_at(at))
+    :corner(at) => passes_through(first, grid_point(at)) and passes_through(second, grid_point(at))
     :cut(edge, other) => is_cut(first, edge, second, other) or is_cut(second, edge, first, other)
   })
 }
 
-fn is_located(fault: Fault, drawings: [List<Spot>]) -> Bool {
+fn is_located(fault: Fault, drawings: [List<GridPoint>]) -> Bool {
   match fault {
     :no_area(_) | :same_area(_, _) | :filled(_) => true
-    :in_pieces(at, place) => spot_at(place) == drawings[at][0]
+    :in_pieces(at, place) => grid_point(place) == drawings[at][0]
     :crosses_itself(at, places) | :doubles_back(at, places) =>
       are_on_both(places, drawings[at], drawings[at])
     :crossing(first, second, places) => are_on_both(places, drawings[first], drawings[second])
@@ -128,8 +131,8 @@ fn is_located(fault: Fault, drawings: [List<Spot>]) -> Bool {
 }
 
 // Also checks that each place that's reported is on the rings that are named.
-fn survey_drawings(drawings: [List<Spot>]) -> Survey {
-  found = survey(drawings.map(drawing => drawing.map(spot => point(spot.x, spot.y))))
+fn survey_drawings(drawings: [List<GridPoint>]) -> Survey {
+  found = survey(drawings.map(drawing => drawing.map(stop => point(stop.x, stop.y))))
   if found is :faulty(faults) {
     for fault in faults { expect is_located(fault, drawings) }
   }
@@ -160,7 +163,7 @@ test "one ring is judged as painting it would" {
 }
 
 test "two rings are judged as painting them would" {
-  var rng = random.new(2), drawings = List<List<Spot>>(), outcomes = Set<Text>()
+  var rng = random.new(2), drawings = List<List<GridPoint>>(), outcomes = Set<Text>()
   while drawings.size < 150 {
     drawing = random_drawing(edit rng)
     if is_well_drawn(drawing) { drawings.push(drawing) }
@@ -201,19 +204,19 @@ test "two rings are judged as painting them would" {
 }
 
 // Two triangles that meet at the origin, which is written as a corner both times.
-fn random_lobes(edit rng: random.Rng) -> List<Spot> {
+fn random_lobes(edit rng: random.Rng) -> List<GridPoint> {
   List.filled_by(6, at => {
     if at % 3 == 0 {
-      Spot { x: 0, y: 0 }
+      GridPoint { x: 0, y: 0 }
     } else {
-      Spot { x: rng.below(5) - 2, y: rng.below(5) - 2 }
+      GridPoint { x: rng.below(5) - 2, y: rng.below(5) - 2 }
     }
   })
 }
 
 // The same line, without the corners at which it goes straight on.
-fn straightened(drawing: [Spot]) -> List<Spot> {
-  var kept = List<Spot>()
+fn straightened(drawing: [GridPoint]) -> List<GridPoint> {
+  var kept = List<GridPoint>()
   for at, (corner, next) in sides_of(drawing) {
     previous = drawing[(at + drawing.size - 1) % drawing.size]
     is_repeated = corner == previous or corner == next
@@ -225,7 +228,7 @@ fn straightened(drawing: [Spot]) -> List<Spot> {
 
 // A cut between corners is proved to be found, so this carries that over to crossings at corners.
 test "a corner on a straight line never changes how two rings are judged" {
-  var rng = random.new(3), drawings = List<List<Spot>>(), sound = 0
+  var rng = random.new(3), drawings = List<List<GridPoint>>(), sound = 0
   while drawings.size < 100 {
     drawing = random_lobes(edit rng)
     if straightened(drawing) != drawing and survey_drawings([drawing]) is :sound(_) {

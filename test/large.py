@@ -8,9 +8,9 @@ import subprocess
 import time
 
 
-def circle(radius, count, places=7):
-    return [[round(radius * math.cos(2 * math.pi * at / count), places),
-             round(51 + radius * math.sin(2 * math.pi * at / count), places)] for at in range(count)]
+def circle(radius, count, decimals=7):
+    return [[round(radius * math.cos(2 * math.pi * at / count), decimals),
+             round(51 + radius * math.sin(2 * math.pi * at / count), decimals)] for at in range(count)]
 
 
 def square(x, y, size):
@@ -51,13 +51,13 @@ maps, report = run("a district that many blocks fill", [blocks + [district]], ex
 assert maps == [[blocks + [district]]]
 assert report.splitlines()[1:-1] == ["  ring 22501 is filled completely by the rings inside it"]
 
-outline = closed(circle(1, 200_000, places=14))
+outline = closed(circle(1, 200_000, decimals=14))
 pieces = [outline[at:at + 3] for at in range(0, 200_000, 2)]
 rng.shuffle(pieces)
 maps, report = run("a boundary in many pieces", [pieces], exit_code=1)
 assert maps == [[pieces]] and "ring 100000 and earlier open rings may be pieces" in report
 
-zone = circle(1, 100_000, places=25)
+zone = circle(1, 100_000, decimals=25)
 half = zone[:50_000]
 assert run("a long shared boundary, in many digits", [[half, zone]])[0] \
     == [[[closed(zone), closed(half)[::-1]]]]
@@ -68,4 +68,4 @@ assert run("deep nesting", [nested])[0] \
 
 rng.shuffle(zone)
 maps, report = run("points in no order", [[zone]], exit_code=1)
-assert maps == [[[zone]]] and "crosses itself" in report and "and more places" in report
+assert maps == [[[zone]]] and "crosses itself" in report and "and more decimals" in report

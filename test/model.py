@@ -291,7 +291,7 @@ def on_map(point, spell):
 
 def decimals_for_cuts(rings, spell):
     numbers = [number for ring in rings for point in ring for number in on_map(point, spell)]
-    return next(places for places in itertools.count(7) if all(round(n, places) == n for n in numbers))
+    return next(decimals for decimals in itertools.count(7) if all(round(n, decimals) == n for n in numbers))
 
 
 def check_line(line, fault, spell, decimals):

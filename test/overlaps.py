@@ -46,14 +46,14 @@ def share(part):
     return "%d.%d%%" % divmod(math.floor(part * 1000 + Fraction(1, 2)), 10)
 
 
-def decimals(number):
-    return next(places for places in itertools.count() if round(number, places) == number)
+def decimals_of(number):
+    return next(decimals for decimals in itertools.count() if round(number, decimals) == number)
 
 
 def written(number):
-    places = decimals(number)
-    units, rest = divmod(int(abs(number) * 10**places), 10**places)
-    return "-" * (number < 0) + str(units) + (f".{rest:0{places}}" if rest else "")
+    decimals = decimals_of(number)
+    units, rest = divmod(int(abs(number) * 10**decimals), 10**decimals)
+    return "-" * (number < 0) + str(units) + (f".{rest:0{decimals}}" if rest else "")
 
 
 def entry(a, first, b, second):
@@ -65,11 +65,11 @@ def entry(a, first, b, second):
     totals = [sum(area for area, _, is_in in pieces if is_in[zone]) for zone in (0, 1)]
     shares = [share(sum(area for area, _ in shared) / total) for total in totals]
     corners = [*itertools.chain(*first, *second)]
-    places = max(7, *(decimals(number) for corner in corners for number in corner))
+    decimals = max(7, *(decimals_of(number) for corner in corners for number in corner))
     westmost = min(point for _, point in shared)
-    x, y = (written(round(Fraction(number), places)) for number in westmost)
+    x, y = (written(round(Fraction(number), decimals)) for number in westmost)
     seen.update([*shares, "at a corner" if westmost in corners else "between corners"])
-    seen["a place that ends in a half"] += any((n * 10**places).denominator == 2 for n in westmost)
+    seen["a place that ends in a half"] += any((n * 10**decimals).denominator == 2 for n in westmost)
     seen["many rings in each"] += min(len(first), len(second)) >= 3
     return [f"Feature {a} (line {a + 1}) overlaps feature {b} (line {b + 1}):",
             f"  {shares[0]} of feature {a} and {shares[1]} of feature {b}, at [{x}, {y}]"]
@@ -109,8 +109,8 @@ def neighborhood(south):
 
 
 def spelled(number):
-    places = decimals(number) + rng.randint(0, 2)
-    return rng.choice([written(number), f"{number * 10**places}e-{places}"])
+    decimals = decimals_of(number) + rng.randint(0, 2)
+    return rng.choice([written(number), f"{number * 10**decimals}e-{decimals}"])
 
 
 def feature(rings):

@@ -24,15 +24,15 @@ proof fn trailing_zeros_multiply(digits: [u8], end: Int) {
 }
 
 // Zeros can move from the end of the digits into the exponent.
-proof fn zeros_move_to_exponent(number: Numeral, written: [u8], zeros: Int, places: Int) {
+proof fn zeros_move_to_exponent(number: Numeral, written: [u8], zeros: Int, decimals: Int) {
   spelling = spelling_of(written)
 
-  require zeros >= 0, number.exponent == spelling.exponent + zeros, number.exponent + places >= 0
+  require zeros >= 0, number.exponent == spelling.exponent + zeros, number.exponent + decimals >= 0
   require spelling.sign * value_of_digits(spelling.digits, 10)
     == number.digits.value() * Int(10).power(zeros)
 
-  claim is_exactly(number.value(places), written, places)
+  claim is_exactly(number.value(decimals), written, decimals)
 
-  shift = spelling.exponent + places
+  shift = spelling.exponent + decimals
   if shift >= 0 { power_of_sum(10, zeros, shift) } else { power_of_sum(10, zeros + shift, -shift) }
 }

@@ -1,15 +1,15 @@
 part of repair
 
-proof fn mending_keeps_the_area(ring: [Position], places: Int) {
+proof fn mending_keeps_the_area(ring: [Position], decimals: Int) {
   require ring.size > 0
 
-  points = scaled(ring, places)
-  claim plane.ring_area(scaled(writing.mended(ring, false), places)) == plane.ring_area(points)
-  claim plane.ring_area(scaled(writing.mended(ring, true), places)) == -plane.ring_area(points)
+  points = scaled(ring, decimals)
+  claim plane.ring_area(scaled(writing.mended(ring, false), decimals)) == plane.ring_area(points)
+  claim plane.ring_area(scaled(writing.mended(ring, true), decimals)) == -plane.ring_area(points)
 
-  closed = scaled(writing.mended(ring, false), places)
+  closed = scaled(writing.mended(ring, false), decimals)
   prove closed == points or closed == points + [points[0]]
-  prove scaled(writing.mended(ring, true), places) == closed.reversed()
+  prove scaled(writing.mended(ring, true), decimals) == closed.reversed()
   reversing_negates_the_sweep(closed)
 }
 
