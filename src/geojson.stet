@@ -6,7 +6,7 @@ import ./source { Value }
 pub data Position { written: Str, x: Numeral, y: Numeral, rest: List<Numeral> }
 
 // A Polygon or a MultiPolygon. Its rings are in the file's order, however they were nested.
-pub data Area { kind: Value, is_multi: Bool, coordinates: Value, rings: List<List<Position>> }
+pub data Surface { kind: Value, is_multi: Bool, coordinates: Value, rings: List<List<Position>> }
 
 // `geometry` is none if the member is missing. `id` and `name` help a person to find the feature.
 pub data Feature { whole: Value, geometry: Value?, id: Value? = none, name: Value? = none }
@@ -93,9 +93,9 @@ fn read_feature(whole: Value) -> Feature {
   feature
 }
 
-// Whether the area's `kind` and `coordinates` are the members of a Polygon or a MultiPolygon, which
-// is this geometry or is in it by way of GeometryCollections.
-pub spec fn Area.is_in(self, geometry: Value) -> Bool {
+// Whether the surface's `kind` and `coordinates` are the members of a Polygon or a MultiPolygon,
+// which is this geometry or is in it by way of GeometryCollections.
+pub spec fn Surface.is_in(self, geometry: Value) -> Bool {
   decreases geometry.end - geometry.from
   claim if result { geometry.encloses(@kind) and geometry.encloses(@coordinates) }
 
@@ -136,21 +136,21 @@ pub spec fn no_polygon_has_long_point(geometry: Value) -> Bool {
   (kind != "Polygon" and kind != "MultiPolygon") or not has_long_point(coordinates)
 }
 
-// Returns the areas that have rings, in the file's order.
-pub fn Feature.read_areas(self) -> List<Area> {
+// Returns the surfaces that have rings, in the file's order.
+pub fn Feature.read_surfaces(self) -> List<Surface> {
   claim if succeeds {
-    @geometry is some(geometry) and every area in result { area.is_in(geometry) }
+    @geometry is some(geometry) and every surface in result { surface.is_in(geometry) }
   }
 
   geometry = @geometry else fail Malformed.no_geometry
-  areas_in(geometry) catch TooDeep(_) { fail Malformed.too_deep }
+  surfaces_in(geometry) catch TooDeep(_) { fail Malformed.too_deep }
 }
 
-fn areas_in(geometry: Value) -> List<Area> {
+fn surfaces_in(geometry: Value) -> List<Surface> {
   max_depth 100
 
   claim if succeeds {
-    every area in result { area.is_in(geometry) }
+    every surface in result { surface.is_in(geometry) }
   }
 
   claim if succeeds { no_polygon_has_long_point(geometry) }
@@ -164,18 +164,18 @@ fn areas_in(geometry: Value) -> List<Area> {
       coordinates = members.get("coordinates") else fail Malformed.no_coordinates
       rings = rings_in(coordinates)
       if rings.is_empty() { return [] }
-      [Area { kind: members["type"], is_multi: kind == :multi_polygon, coordinates, rings }]
+      [Surface { kind: members["type"], is_multi: kind == :multi_polygon, coordinates, rings }]
     }
     :geometry_collection => {
       parts = members.get("geometries")?.items() else fail Malformed.no_geometries
-      var areas = List<Area>()
+      var surfaces = List<Surface>()
       for at, part in parts {
         invariant every done in parts[..at] { no_polygon_has_long_point(done) }
 
-        areas.append(areas_in(part))
+        surfaces.append(surfaces_in(part))
       }
 
-      areas
+      surfaces
     }
     :point | :multi_point | :line_string | :multi_line_string => []
     :feature | :feature_collection => fail Malformed.unknown_type

@@ -1,8 +1,10 @@
 // Returns the rings of a feature with this geometry, each as its positions' text.
 fn rings_of(geometry: Str) -> List<Text> {
   document = `{"type":"Feature","geometry":` + geometry + "}"
-  areas = read_features(source.parse(document))[0].read_areas()
-  areas.flat_map(area => area.rings.map(ring => ring.map(position => position.written).join("")))
+  surfaces = read_features(source.parse(document))[0].read_surfaces()
+  surfaces.flat_map(
+    surface => surface.rings.map(ring => ring.map(position => position.written).join(""))
+  )
 }
 
 fn polygon(coordinates: Str) -> Text { `{"coordinates":` + coordinates + `,"type":"Polygon"}` }
@@ -51,7 +53,7 @@ test "a feature has an id and a name, if the file gives them" {
   features = read_features(source.parse(document))
   expect features.map(feature => (feature.id?.written(), feature.name?.written()))
     == [(some("7"), some(`"Elm"`)), (none, none)]
-  expect features[each(0, 1)].read_areas() fails :no_geometry
+  expect features[each(0, 1)].read_surfaces() fails :no_geometry
 }
 
 test "other JSON isn't a map" {

@@ -7,8 +7,8 @@ type Role = boundary(holes: List<Size>) | hole
 
 pub data Polygon { boundary: Size, holes: List<Size> }
 
-// A feature's areas hold its rings in turn, and `ring_counts` says how many each has. This says
-// whether `polygons`, which has a list for each area, nests them rightly.
+// A feature's surfaces hold its rings in turn, and `ring_counts` says how many each has. This says
+// whether `polygons`, which has a list for each surface, nests them rightly.
 pub spec fn is_arranged(
   polygons: [List<Polygon>],
   containers: [List<Size>],
@@ -16,16 +16,18 @@ pub spec fn is_arranged(
 ) -> Bool {
   // No ring is lost or repeated.
   uses_each_ring_once = every ring in 0..containers.size {
-    polygons.sum(in_area => in_area.sum(polygon => times_used(ring, polygon))) == 1
+    polygons.sum(in_surface => in_surface.sum(polygon => times_used(ring, polygon))) == 1
   }
 
-  // A polygon goes to the area that had its boundary.
-  polygons.size == ring_counts.size and uses_each_ring_once and every area, in_area in polygons {
-    every polygon in in_area {
-      is_nested(polygon, containers)
-        and ring_counts[..area].sum() <= polygon.boundary < ring_counts[..area + 1].sum()
+  // A polygon goes to the surface that had its boundary.
+  polygons.size == ring_counts.size
+    and uses_each_ring_once
+    and every surface, in_surface in polygons {
+      every polygon in in_surface {
+        is_nested(polygon, containers)
+          and ring_counts[..surface].sum() <= polygon.boundary < ring_counts[..surface + 1].sum()
+      }
     }
-  }
 }
 
 spec fn times_used(ring: Int, polygon: Polygon) -> Int {
@@ -44,52 +46,52 @@ pub spec fn is_nested(polygon: Polygon, containers: [List<Size>]) -> Bool {
     }
 }
 
-// Every ring is larger than the rings directly inside it are together. `sizes` has their areas.
-pub spec fn none_is_filled(containers: [List<Size>], sizes: [Int]) -> Bool {
-  sizes.size == containers.size and every outer, size in sizes {
-    range_list(0, sizes.size).sum(ring => taken_from(outer, ring, containers, sizes)) < size
+// Every ring is larger than the rings directly inside it are together.
+pub spec fn none_is_filled(containers: [List<Size>], areas: [Int]) -> Bool {
+  areas.size == containers.size and every outer, area in areas {
+    range_list(0, areas.size).sum(ring => taken_from(outer, ring, containers, areas)) < area
   }
 }
 
-spec fn taken_from(outer: Int, ring: Int, containers: [List<Size>], sizes: [Int]) -> Int {
+spec fn taken_from(outer: Int, ring: Int, containers: [List<Size>], areas: [Int]) -> Int {
   (some(around_outer), some(around)) = (containers.get(outer), containers.get(ring)) else return 0
   is_directly_inside = around.any(other => other == outer) and around.size == around_outer.size + 1
-  if is_directly_inside { sizes.get(ring) else 0 } else { 0 }
+  if is_directly_inside { areas.get(ring) else 0 } else { 0 }
 }
 
 // Returns the rings that are filled completely, in order. No ring may have another fault. Then the
 // rings directly inside one don't overlap, so they cover it just when their areas add up to its
 // own.
-pub fn find_filled(containers: [List<Size>], sizes: [big.Integer]) -> List<Size> {
-  proved require sizes.size == containers.size and every size in sizes { size.value() >= 0 }
+pub fn find_filled(containers: [List<Size>], areas: [big.Integer]) -> List<Size> {
+  proved require areas.size == containers.size and every area in areas { area.value() >= 0 }
 
-  spec exact = sizes.map(size => size.value())
+  spec exact = areas.map(area => area.value())
   claim if result.is_empty() { none_is_filled(containers, exact) }
 
-  var uncovered = copy sizes
+  var uncovered = copy areas
   for ring, around in containers {
-    invariant every outer, size in exact {
+    invariant every outer, area in exact {
       uncovered[outer].value()
-        <= size - range_list(0, ring).sum(done => taken_from(outer, done, containers, exact))
+        <= area - range_list(0, ring).sum(done => taken_from(outer, done, containers, exact))
     }
 
     spec before = uncovered
     for count, outer in around {
-      invariant every other in 0..sizes.size {
+      invariant every other in 0..areas.size {
         is_taken = around[..count].has(other) and around.size == containers[other].size + 1
         uncovered[other].value() <= before[other].value() - if is_taken { exact[ring] } else { 0 }
       }
 
       if around.size == containers[outer].size + 1 {
-        uncovered[outer] = uncovered[outer].sub(sizes[ring])
+        uncovered[outer] = uncovered[outer].sub(areas[ring])
       }
     }
   }
 
-  List<Size>.filled_by(sizes.size, ring => ring).filter(ring => uncovered[ring].sign() <= 0)
+  List<Size>.filled_by(areas.size, ring => ring).filter(ring => uncovered[ring].sign() <= 0)
 }
 
-// Returns each area's polygons.
+// Returns each surface's polygons.
 pub fn arrange(containers: [List<Size>], ring_counts: [Size]) -> List<List<Polygon>> {
   proved require ring_counts.sum() == containers.size
 
@@ -97,10 +99,10 @@ pub fn arrange(containers: [List<Size>], ring_counts: [Size]) -> List<List<Polyg
 
   roles = assign_roles(containers)
   var polygons = List<List<Polygon>>(), first_ring: Size = 0
-  for area, count in ring_counts {
-    invariant first_ring == ring_counts[..area].sum() and polygons.size == area
+  for surface, count in ring_counts {
+    invariant first_ring == ring_counts[..surface].sum() and polygons.size == surface
     invariant every ring in 0..containers.size {
-      polygons.sum(in_area => in_area.sum(polygon => times_used(ring, polygon)))
+      polygons.sum(in_surface => in_surface.sum(polygon => times_used(ring, polygon)))
         == times_used_by(ring, roles, 0, first_ring)
     }
 
@@ -186,7 +188,7 @@ spec fn times_cut_out(ring: Int, role: Role) -> Int {
 expect assign_roles([]) == []
 expect assign_roles([[1], [], [1], []]) == [:hole, :boundary([0, 2]), :hole, :boundary([])]
 
-test "a polygon goes to the area that had its boundary" {
+test "a polygon goes to the surface that had its boundary" {
   expect arrange([[2], [], []], [1, 2])
     == [[], [Polygon { boundary: 1, holes: [] }, Polygon { boundary: 2, holes: [0] }]]
 }

@@ -1,29 +1,31 @@
 // Reads a feature's rings as whole points, which is the first step both in repairing it and in
 // comparing it with other zones.
-import ./geojson { Area, Feature, Position }
+import ./geojson { Surface, Feature, Position }
 import ./numeral { Decimals }
 import ./plane { ExactPoint, Point }
 
-// `outlines` holds each area's rings in turn, with their points scaled by 10^`decimals`.
-pub data Reading { areas: List<Area>, outlines: List<List<Point>>, decimals: Decimals }
+// `outlines` holds each surface's rings in turn, with their points scaled by 10^`decimals`.
+pub data Reading { surfaces: List<Surface>, outlines: List<List<Point>>, decimals: Decimals }
 
 pub fn Reading.of(feature: Feature) -> Reading {
-  areas = feature.read_areas()
-  rings = rings_of(areas)
+  surfaces = feature.read_surfaces()
+  rings = rings_of(surfaces)
   decimals = decimals_needed(rings)
   outlines = outlines_of(rings, decimals)
-  Reading { areas, outlines, decimals }
+  Reading { surfaces, outlines, decimals }
 }
 
-pub spec fn all_rings(areas: [Area]) -> [[Position]] { areas.flat_map(area => area.rings) }
+pub spec fn all_rings(surfaces: [Surface]) -> [[Position]] {
+  surfaces.flat_map(surface => surface.rings)
+}
 
-pub fn rings_of(areas: [Area]) -> List<[Position]> {
-  claim result == all_rings(areas)
-  claim result.size == areas.sum(area => area.rings.size)
+pub fn rings_of(surfaces: [Surface]) -> List<[Position]> {
+  claim result == all_rings(surfaces)
+  claim result.size == surfaces.sum(surface => surface.rings.size)
 
   var rings = List<[Position]>()
-  for area in areas {
-    for ring in area.rings { rings.push(ring) }
+  for surface in surfaces {
+    for ring in surface.rings { rings.push(ring) }
   }
 
   rings

@@ -1,7 +1,7 @@
 // Rebuilds one feature's polygons, or says why it can't.
 part proofs/repair
 
-import ./geojson { Area, Feature, Malformed, Position }
+import ./geojson { Surface, Feature, Malformed, Position }
 import ./nesting { Polygon }
 import ./numeral { Decimals }
 import ./overlaps { Zone, ZoneRing }
@@ -30,10 +30,10 @@ pub fn repair(feature: Feature) -> Outcome {
   claim if result is :repaired(_) { last survey.survey returned :sound(_) }
 
   // A feature that's passed as repaired, or as right already, has no ring that's filled completely.
-  claim if not result.is_problem() and feature.read_areas() returns areas {
+  claim if not result.is_problem() and feature.read_surfaces() returns surfaces {
     last survey.survey returned :sound(layout)
       and last reading.decimals_needed returned decimals
-      and nesting.none_is_filled(layout.containers, sizes(all_rings(areas), decimals))
+      and nesting.none_is_filled(layout.containers, ring_areas(all_rings(surfaces), decimals))
   }
 
   // A feature whose polygon has a point of more than four numbers is always left as unreadable.
@@ -42,10 +42,11 @@ pub fn repair(feature: Feature) -> Outcome {
   }
 
   // A patch covers just the `coordinates` or the `type` of one of the feature's polygons.
-  claim if feature.read_areas() returns areas and feature.geometry is some(geometry) {
+  claim if feature.read_surfaces() returns surfaces and feature.geometry is some(geometry) {
     every patch in result.patches() {
-      any area in areas {
-        area.is_in(geometry) and (patch.replaces(area.coordinates) or patch.replaces(area.kind))
+      any surface in surfaces {
+        surface.is_in(geometry)
+          and (patch.replaces(surface.coordinates) or patch.replaces(surface.kind))
       }
     }
   }
@@ -54,32 +55,32 @@ pub fn repair(feature: Feature) -> Outcome {
     feature.geometry is some(geometry) and patch.is_within(geometry)
   }
 
-  claim (result is :unreadable(_)) == (feature.read_areas() fails _)
+  claim (result is :unreadable(_)) == (feature.read_surfaces() fails _)
 
   // The survey is of all the rings that were read. Its faults are passed on, and if it has none,
   // the rings are rebuilt as it found them to lie.
-  claim if feature.read_areas() returns areas {
+  claim if feature.read_surfaces() returns surfaces {
     last survey.survey(outlines) returned found
       and last reading.decimals_needed returned decimals
-      and are_outlines(outlines, all_rings(areas), decimals)
+      and are_outlines(outlines, all_rings(surfaces), decimals)
       and match found {
         :faulty(faults) => result == :needs_redrawing(faults, decimals)
-        :sound(layout) => layout.is_counterclockwise == directions(all_rings(areas), decimals)
+        :sound(layout) => layout.is_counterclockwise == directions(all_rings(surfaces), decimals)
           and last nesting.arrange returned arranged
-          and nesting.is_arranged(arranged, layout.containers, ring_counts(areas))
-          and writes_out(result, arranged, areas, layout)
+          and nesting.is_arranged(arranged, layout.containers, ring_counts(surfaces))
+          and writes_out(result, arranged, surfaces, layout)
       }
   }
 
-  Reading { areas, outlines, decimals } = Reading.of(feature) catch problem {
+  Reading { surfaces, outlines, decimals } = Reading.of(feature) catch problem {
     return :unreadable(problem)
   }
 
   match survey.survey(outlines) {
     :faulty(faults) => :needs_redrawing(faults, decimals)
     :sound(layout) => {
-      prove layout.is_counterclockwise == directions(all_rings(areas), decimals)
-      rebuild(areas, nesting.arrange(layout.containers, ring_counts(areas)), layout)
+      prove layout.is_counterclockwise == directions(all_rings(surfaces), decimals)
+      rebuild(surfaces, nesting.arrange(layout.containers, ring_counts(surfaces)), layout)
     }
   }
 }
@@ -89,14 +90,14 @@ pub fn repair(feature: Feature) -> Outcome {
 pub fn read_zone(feature: Feature, position: Size) -> Zone? {
   claim (result is not none)
     == (not repair(feature).is_problem()
-      and feature.read_areas() returns areas
-      and all_rings(areas).size > 0)
+      and feature.read_surfaces() returns surfaces
+      and all_rings(surfaces).size > 0)
 
   // The zone has all of the feature's rings, with nothing rounded.
   claim if result is some(zone) {
     zone.feature == position
-      and feature.read_areas() returns areas
-      and are_outlines(zone.rings.map(ring => ring.points), all_rings(areas), zone.decimals)
+      and feature.read_surfaces() returns surfaces
+      and are_outlines(zone.rings.map(ring => ring.points), all_rings(surfaces), zone.decimals)
   }
 
   Reading { outlines, decimals, .. } = Reading.of(feature) catch _ { return none }
@@ -109,13 +110,13 @@ pub fn read_zone(feature: Feature, position: Size) -> Zone? {
   Zone { feature: position, rings: nested, decimals }
 }
 
-fn ring_counts(areas: [Area]) -> List<Size> { areas.map(area => area.rings.size) }
+fn ring_counts(surfaces: [Surface]) -> List<Size> { surfaces.map(surface => surface.rings.size) }
 
 spec fn directions(rings: [[Position]], decimals: Int) -> [Bool] {
   rings.map(ring => plane.ring_area(scaled(ring, decimals)) > 0)
 }
 
-spec fn sizes(rings: [[Position]], decimals: Int) -> [Int] {
+spec fn ring_areas(rings: [[Position]], decimals: Int) -> [Int] {
   rings.map(ring => plane.ring_area(scaled(ring, decimals)).abs())
 }
 
@@ -134,60 +135,63 @@ pub proof fn rings_face_the_right_way(rings: [[Position]], decimals: Int, at: In
   mending_keeps_the_area(rings[at], decimals)
 }
 
-spec fn texts(polygons: [Polygon], areas: [Area], layout: Layout) -> [[u8]] {
+spec fn texts(polygons: [Polygon], surfaces: [Surface], layout: Layout) -> [[u8]] {
   polygons.map(
-    polygon => writing.polygon_text(polygon, all_rings(areas), layout.is_counterclockwise)
+    polygon => writing.polygon_text(polygon, all_rings(surfaces), layout.is_counterclockwise)
   )
 }
 
-// The patches make each area hold the polygons that are arranged for it, and do nothing else.
+// The patches make each surface hold the polygons that are arranged for it, and do nothing else.
 spec fn writes_out(
   outcome: Outcome,
   arranged: [List<Polygon>],
-  areas: [Area],
+  surfaces: [Surface],
   layout: Layout,
 ) -> Bool {
   opaque
 
-  if arranged.size != areas.size or outcome is not :unchanged | :repaired([_, ..]) { return false }
-  leaves_nothing_out = every at, area in areas {
-    writing.are_enough(outcome.patches(), area, texts(arranged[at], areas, layout))
+  if arranged.size != surfaces.size or outcome is not :unchanged | :repaired([_, ..]) {
+    return false
+  }
+
+  leaves_nothing_out = every at, surface in surfaces {
+    writing.are_enough(outcome.patches(), surface, texts(arranged[at], surfaces, layout))
   }
 
   leaves_nothing_out and every patch in outcome.patches() {
-    any at, area in areas {
-      writing.is_needed(patch, area, texts(arranged[at], areas, layout))
+    any at, surface in surfaces {
+      writing.is_needed(patch, surface, texts(arranged[at], surfaces, layout))
     }
   }
 }
 
-fn rebuild(areas: [Area], arranged: [List<Polygon>], layout: Layout) -> Outcome {
-  proved require arranged.size == areas.size
+fn rebuild(surfaces: [Surface], arranged: [List<Polygon>], layout: Layout) -> Outcome {
+  proved require arranged.size == surfaces.size
 
-  claim writes_out(result, arranged, areas, layout)
+  claim writes_out(result, arranged, surfaces, layout)
   claim every patch in result.patches() {
-    any area in areas {
-      patch.replaces(area.coordinates) or patch.replaces(area.kind)
+    any surface in surfaces {
+      patch.replaces(surface.coordinates) or patch.replaces(surface.kind)
     }
   }
 
-  rings = reading.rings_of(areas)
+  rings = reading.rings_of(surfaces)
   var patches = List<Patch>()
-  for at, area in areas {
+  for at, surface in surfaces {
     invariant every done in 0..at {
-      writing.are_enough(patches, areas[done], texts(arranged[done], areas, layout))
+      writing.are_enough(patches, surfaces[done], texts(arranged[done], surfaces, layout))
     }
 
     invariant every patch in patches {
       any done in 0..at {
-        writing.is_needed(patch, areas[done], texts(arranged[done], areas, layout))
+        writing.is_needed(patch, surfaces[done], texts(arranged[done], surfaces, layout))
       }
     }
 
     polygons =
       arranged[at].map(polygon => writing.write_polygon(polygon, rings, layout.is_counterclockwise))
-    prove polygons == texts(arranged[at], areas, layout)
-    patches.append(writing.patches_for(area, polygons))
+    prove polygons == texts(arranged[at], surfaces, layout)
+    patches.append(writing.patches_for(surface, polygons))
   }
 
   patches.sort_by(patch => patch.from)

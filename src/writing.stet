@@ -1,7 +1,7 @@
 // Writes rings as JSON, closed and facing the right way, with the digits that they came with.
 part proofs/writing
 
-import ./geojson { Area, Position }
+import ./geojson { Surface, Position }
 import ./nesting { Polygon }
 import ./source { Patch }
 
@@ -87,51 +87,54 @@ fn write_ring(ring: [Position], is_backward: Bool) -> Text {
 }
 
 // A Polygon's coordinates have one less pair of brackets, unless it has to become a MultiPolygon.
-spec fn coordinates_text(area: Area, polygons: [[u8]]) -> [u8] {
-  if not area.is_multi and polygons.size == 1 { polygons[0] } else { array_text(polygons) }
+spec fn coordinates_text(surface: Surface, polygons: [[u8]]) -> [u8] {
+  if not surface.is_multi and polygons.size == 1 { polygons[0] } else { array_text(polygons) }
 }
 
-spec fn must_become_multi(area: Area, polygons: [[u8]]) -> Bool {
-  not area.is_multi and polygons.size > 1
+spec fn must_become_multi(surface: Surface, polygons: [[u8]]) -> Bool {
+  not surface.is_multi and polygons.size > 1
 }
 
-spec fn holds_already(area: Area, polygons: [[u8]]) -> Bool {
-  compact(area.coordinates.written()) == coordinates_text(area, polygons)
+spec fn holds_already(surface: Surface, polygons: [[u8]]) -> Bool {
+  compact(surface.coordinates.written()) == coordinates_text(surface, polygons)
 }
 
-// Whether this is one of the changes that the area needs, in order to hold just these polygons.
-pub spec fn is_needed(patch: Patch, area: Area, polygons: [[u8]]) -> Bool {
-  sets_kind = patch.replaces(area.kind) and patch.text == `"MultiPolygon"`
+// Whether this is one of the changes that the surface needs, in order to hold just these polygons.
+pub spec fn is_needed(patch: Patch, surface: Surface, polygons: [[u8]]) -> Bool {
+  sets_kind = patch.replaces(surface.kind) and patch.text == `"MultiPolygon"`
   sets_coordinates =
-    patch.replaces(area.coordinates) and patch.text == coordinates_text(area, polygons)
-  (sets_kind and must_become_multi(area, polygons))
-    or (sets_coordinates and not holds_already(area, polygons))
+    patch.replaces(surface.coordinates) and patch.text == coordinates_text(surface, polygons)
+  (sets_kind and must_become_multi(surface, polygons))
+    or (sets_coordinates and not holds_already(surface, polygons))
 }
 
 // Whether the patches include all of those changes.
-pub spec fn are_enough(patches: [Patch], area: Area, polygons: [[u8]]) -> Bool {
-  sets_kind = any patch in patches { patch.replaces(area.kind) and patch.text == `"MultiPolygon"` }
-  sets_coordinates = any patch in patches {
-    patch.replaces(area.coordinates) and patch.text == coordinates_text(area, polygons)
+pub spec fn are_enough(patches: [Patch], surface: Surface, polygons: [[u8]]) -> Bool {
+  sets_kind = any patch in patches {
+    patch.replaces(surface.kind) and patch.text == `"MultiPolygon"`
   }
 
-  (sets_kind or not must_become_multi(area, polygons))
-    and (sets_coordinates or holds_already(area, polygons))
+  sets_coordinates = any patch in patches {
+    patch.replaces(surface.coordinates) and patch.text == coordinates_text(surface, polygons)
+  }
+
+  (sets_kind or not must_become_multi(surface, polygons))
+    and (sets_coordinates or holds_already(surface, polygons))
 }
 
-// There are none if the area is right already.
-pub fn patches_for(area: Area, polygons: [Text]) -> List<Patch> {
-  claim every patch in result { is_needed(patch, area, polygons) }
-  claim are_enough(result, area, polygons)
+// There are none if the surface is right already.
+pub fn patches_for(surface: Surface, polygons: [Text]) -> List<Patch> {
+  claim every patch in result { is_needed(patch, surface, polygons) }
+  claim are_enough(result, surface, polygons)
 
   var patches = List<Patch>()
-  if not area.is_multi and polygons.size > 1 {
-    patches.push(area.kind.replaced_by(`"MultiPolygon"`))
+  if not surface.is_multi and polygons.size > 1 {
+    patches.push(surface.kind.replaced_by(`"MultiPolygon"`))
   }
 
-  coordinates = if not area.is_multi and polygons is [only] { only } else { array_of(polygons) }
-  if coordinates != without_spaces(area.coordinates.written()) {
-    patches.push(area.coordinates.replaced_by(coordinates))
+  coordinates = if not surface.is_multi and polygons is [only] { only } else { array_of(polygons) }
+  if coordinates != without_spaces(surface.coordinates.written()) {
+    patches.push(surface.coordinates.replaced_by(coordinates))
   }
 
   patches

@@ -247,12 +247,12 @@ def json_object(**members):
 
 # These look like polygons in need of repair, but aren't a feature's.
 DECOY = '{"type":"Polygon","coordinates":[[[0,0],[0,1],[1,1]]]}'
-NOT_AREAS = ['{"type":"MultiLineString","coordinates":[[[0,0],[0,9],[9,9]]]}',
+WITHOUT_RINGS = ['{"type":"MultiLineString","coordinates":[[[0,0],[0,9],[9,9]]]}',
              '{"type":"Point","coordinates":[1, 2]}', '{"type":"Polygon","coordinates":[ [] ]}']
 
 
-def area(rings, polygons, spell):
-    """`polygons` is what the area should be left with, or none if it has to stay as it is."""
+def surface(rings, polygons, spell):
+    """`polygons` is what the surface should be left with, or none if it has to stay as it is."""
     kind = rng.choice(["Polygon", "MultiPolygon"])
     usual = rings if kind == "Polygon" else split_up(rings)
     compact = nested(rng.choice([usual, usual, usual, rings, [[], [split_up(rings)]]]), spell)
@@ -270,16 +270,16 @@ def area(rings, polygons, spell):
 
 def collection(parts):
     parts = [collection([part]) if rng.random() < 0.2 else part for part in parts]
-    parts.insert(rng.randint(0, len(parts)), kept(rng.choice(NOT_AREAS)))
+    parts.insert(rng.randint(0, len(parts)), kept(rng.choice(WITHOUT_RINGS)))
     return json_object(type=kept('"GeometryCollection"'), geometries=bracketed("[]", parts))
 
 
 def feature(rings, polygons, spell):
     positions = list(range(len(rings)))
     is_collection = rng.random() < 0.3
-    areas = [area([rings[at] for at in run], polygons and [polygons[at] for at in run if at in polygons], spell)
+    surfaces = [surface([rings[at] for at in run], polygons and [polygons[at] for at in run if at in polygons], spell)
              for run in (split_up(positions) if is_collection else [positions])]
-    return json_object(type=kept('"Feature"'), geometry=collection(areas) if is_collection else areas[0],
+    return json_object(type=kept('"Feature"'), geometry=collection(surfaces) if is_collection else surfaces[0],
                        properties=kept(f'{{"km":{len(rings)}.10, "note":"\\"]}}", "geometry":{DECOY}}}'))
 
 
@@ -375,7 +375,7 @@ changed = sum(before != after for before, after in zip(given, expected))
 assert summary == (f"{len(given)} features: {changed} repaired, {len(given) - changed - len(reports)} "
                    f"needed no repair, {len(reports)} reported and left as is")
 
-# The maps have to include separate zones, holes, both at once, and each kind of area and fault.
+# The maps have to include separate zones, holes, both at once, and each kind of surface and fault.
 assert len(reports) > 100 and all(seen[kind] > 10 for kind in [
     (2, 0), (1, 1), (2, 1), "a hole in an island", ("crowded", False), ("crowded", True), "layout kept",
     *itertools.product(["Polygon", "MultiPolygon"], [0, 1, 2]),
