@@ -24,7 +24,7 @@ pub type Border {
 
 // A border at the scale of a pair. Its corners are only scaled as they're needed, so that a long
 // border doesn't slow down each pair that it's in.
-data Scaled { border: read Border, factor: Whole }
+data ScaledBorder { border: read Border, factor: Whole }
 
 // Takes the points of an open or a closed ring, which has no flaw and runs counterclockwise.
 pub fn Border.new(take points: List<Point>, decimals: Decimals, box_decimals: Decimals) -> Border {
@@ -56,8 +56,8 @@ pub fn shared_corners(first: Border, second: Border) -> List<Corner> {
   // Walking the shorter ring keeps a city's outline quick.
   if second.corners.size < first.corners.size { return shared_corners(second, first) }
   decimals = max(first.decimals, second.decimals)
-  still = Scaled { border: first, factor: numeral.scale_factor(first.decimals, decimals) }
-  nudged = Scaled { border: second, factor: numeral.scale_factor(second.decimals, decimals) }
+  still = ScaledBorder { border: first, factor: numeral.scale_factor(first.decimals, decimals) }
+  nudged = ScaledBorder { border: second, factor: numeral.scale_factor(second.decimals, decimals) }
   var corners = List<Corner>()
   var first_crossings = Map<Size, Int>()
   var second_crossings = Map<Size, Int>()
@@ -74,15 +74,15 @@ pub fn shared_corners(first: Border, second: Border) -> List<Corner> {
   corners
 }
 
-fn Scaled.edge(self, at: Size) -> Edge {
+fn ScaledBorder.edge(self, at: Size) -> Edge {
   corners = @border.corners
   Edge { from: corners[at].times(@factor), to: corners[(at + 1) % corners.size].times(@factor) }
 }
 
 // `crossings` says how often each edge crosses the other ring, if it does.
-fn Scaled.corners_inside(
+fn ScaledBorder.corners_inside(
   self,
-  other: Scaled,
+  other: ScaledBorder,
   nudge: Nudge,
   crossings: Map<Size, Int>,
 ) -> List<Corner> {
@@ -105,7 +105,7 @@ fn Scaled.corners_inside(
 }
 
 // Whether the first corner is inside the other ring. It may be on it, and then the nudge decides.
-fn Scaled.starts_inside(self, other: Scaled, nudge: Nudge) -> Bool {
+fn ScaledBorder.starts_inside(self, other: ScaledBorder, nudge: Nudge) -> Bool {
   rounded = rounded_down(@border.corners[..1], @border.decimals, @border.box_decimals)[0]
   nudge.is_inside(@edge(0).from, other.border.edge_index, rounded, at => other.edge(at))
 }

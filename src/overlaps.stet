@@ -32,7 +32,7 @@ pub data Overlap {
 }
 
 // A ring that's ready to be compared. `zone` is its zone's position.
-data Piece { zone: Size, border: Border, is_hole: Bool }
+data ZoneBorder { zone: Size, border: Border, is_hole: Bool }
 
 pub spec fn are_in_order(zones: [Zone]) -> Bool {
   every at, zone in zones {
@@ -61,27 +61,27 @@ pub fn find_overlaps(zones: [Zone]) -> List<Overlap> {
   }
 
   // A pair is listed just when the area that's found for it isn't zero, however small it is.
-  claim last pieces_of returned pieces
-    and last nearby_pieces returned nearby
+  claim last borders_of returned borders
+    and last nearby_borders returned nearby
     and every pair, close in nearby {
       (any overlap in result { overlap.is_between(pair, zones) })
-        == (region.doubled_area(shared_corners(pieces, close)).numerator.value() != 0)
+        == (region.doubled_area(shared_corners(borders, close)).numerator.value() != 0)
     }
 
-  claim last nearby_pieces returned nearby and every overlap in result {
+  claim last nearby_borders returned nearby and every overlap in result {
     any pair, _ in nearby { overlap.is_between(pair, zones) }
   }
 
-  pieces = pieces_of(zones)
+  borders = borders_of(zones)
   areas = zones.map(zone => zone.doubled_area())
-  nearby = nearby_pieces(pieces)
+  nearby = nearby_borders(borders)
   pairs = nearby.keys().sorted()
   prove every at, pair in pairs {
     every earlier in 0..at { pairs[earlier] < pair }
   }
 
   found = parallel.map(pairs, pair => {
-    measure(shared_corners(pieces, nearby[pair]), pair, zones, areas)
+    measure(shared_corners(borders, nearby[pair]), pair, zones, areas)
   })
 
   prove every at, each in found {
@@ -97,18 +97,18 @@ pub fn find_overlaps(zones: [Zone]) -> List<Overlap> {
   found.filter_map(overlap => overlap)
 }
 
-fn pieces_of(zones: [Zone]) -> List<Piece> {
-  claim every at, piece in result {
-    every earlier in 0..at { result[earlier].zone <= piece.zone }
+fn borders_of(zones: [Zone]) -> List<ZoneBorder> {
+  claim every at, each in result {
+    every earlier in 0..at { result[earlier].zone <= each.zone }
   }
 
   box_decimals = decimals_for_boxes(zones)
-  var pieces = List<Piece>()
+  var borders = List<ZoneBorder>()
   for at, zone in zones {
     for ring in zone.rings {
       is_clockwise = plane.doubled_ring_area(ring.points).negative
       points = if is_clockwise { ring.points.reversed() } else { ring.points }
-      pieces.push(Piece {
+      borders.push(ZoneBorder {
         zone: at,
         border: Border(points, zone.decimals, box_decimals),
         is_hole: ring.is_hole,
@@ -116,7 +116,7 @@ fn pieces_of(zones: [Zone]) -> List<Piece> {
     }
   }
 
-  pieces
+  borders
 }
 
 // This only affects speed. With the median, a few zones of very many decimals don't slow the rest.
@@ -135,32 +135,32 @@ fn Zone.doubled_area(self) -> Whole {
   total
 }
 
-// For each two zones that have any, returns the pairs of their pieces whose boxes meet.
-fn nearby_pieces(pieces: [Piece]) -> Map<(Size, Size), List<(Size, Size)>> {
+// For each two zones that have any, returns the pairs of their borders whose boxes meet.
+fn nearby_borders(borders: [ZoneBorder]) -> Map<(Size, Size), List<(Size, Size)>> {
   claim every pair, _ in result { pair.0 < pair.1 }
-  claim every a, first in pieces {
-    every b in a + 1..pieces.size {
-      if first.zone < pieces[b].zone
-          and pieces[b].border.extent().shares_a_point(first.border.extent()) {
-        result.get((first.zone, pieces[b].zone)) is some(close) and close.has((a, b))
+  claim every a, first in borders {
+    every b in a + 1..borders.size {
+      if first.zone < borders[b].zone
+          and borders[b].border.extent().shares_a_point(first.border.extent()) {
+        result.get((first.zone, borders[b].zone)) is some(close) and close.has((a, b))
       }
     }
   }
 
   var nearby = Map<(Size, Size), List<(Size, Size)>>()
-  for (a, b) in bounds.meeting_pairs(pieces.map(piece => piece.border.extent())) {
-    if pieces[a].zone < pieces[b].zone {
-      nearby.get_or_insert((pieces[a].zone, pieces[b].zone), []).push((a, b))
+  for (a, b) in bounds.meeting_pairs(borders.map(each => each.border.extent())) {
+    if borders[a].zone < borders[b].zone {
+      nearby.get_or_insert((borders[a].zone, borders[b].zone), []).push((a, b))
     }
   }
 
   nearby
 }
 
-fn shared_corners(pieces: [Piece], pairs: [(Size, Size)]) -> List<Corner> {
+fn shared_corners(borders: [ZoneBorder], pairs: [(Size, Size)]) -> List<Corner> {
   pairs.flat_map(((a, b)) => {
-    var corners = border.shared_corners(pieces[a].border, pieces[b].border)
-    if pieces[a].is_hole != pieces[b].is_hole {
+    var corners = border.shared_corners(borders[a].border, borders[b].border)
+    if borders[a].is_hole != borders[b].is_hole {
       for edit corner in corners { corner.reverse() }
     }
 

@@ -31,14 +31,14 @@ pub fn rings_of(surfaces: [Surface]) -> List<[Position]> {
   rings
 }
 
-spec fn are_enough(decimals: Int, ring: [Position]) -> Bool {
+spec fn rounds_nothing(decimals: Int, ring: [Position]) -> Bool {
   every position in ring {
     position.x.decimals() <= decimals and position.y.decimals() <= decimals
   }
 }
 
 fn decimals_needed(rings: [[Position]]) -> Decimals {
-  claim every ring in rings { are_enough(result, ring) }
+  claim every ring in rings { rounds_nothing(result, ring) }
 
   var decimals: Decimals = 0
   for ring in rings {
@@ -57,12 +57,12 @@ pub spec fn scaled(ring: [Position], decimals: Int) -> [ExactPoint] {
 // Each ring has an outline with all of its points, at one scale that rounds none of them.
 pub spec fn are_outlines(outlines: [List<Point>], rings: [[Position]], decimals: Int) -> Bool {
   outlines.size == rings.size and every at, ring in rings {
-    are_enough(decimals, ring) and plane.values(outlines[at]) == scaled(ring, decimals)
+    rounds_nothing(decimals, ring) and plane.values(outlines[at]) == scaled(ring, decimals)
   }
 }
 
 fn outlines_of(rings: [[Position]], decimals: Decimals) -> List<List<Point>> {
-  proved require every ring in rings { are_enough(decimals, ring) }
+  proved require every ring in rings { rounds_nothing(decimals, ring) }
 
   claim are_outlines(result, rings, decimals)
 

@@ -22,7 +22,7 @@ pub fn relate(first: Ring, second: Ring) -> Relation {
     return if first.encloses(second.corners[0]) { :second_inside } else { :apart }
   }
 
-  // Without cuts, each stretch of either ring starts at a touch, so every piece of ground shows
+  // Without cuts, each stretch of either ring starts at a touch, so every part of the ground shows
   // beside one.
   var seen = Ground {}, crossings = copy contact.cuts
   var first_leaves = List<Place>(), second_leaves = List<Place>(), passes = List<Place>()

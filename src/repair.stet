@@ -155,7 +155,7 @@ spec fn writes_out(
   }
 
   leaves_nothing_out = every at, surface in surfaces {
-    writing.are_enough(outcome.patches(), surface, texts(arranged[at], surfaces, layout))
+    writing.include_all_needed(outcome.patches(), surface, texts(arranged[at], surfaces, layout))
   }
 
   leaves_nothing_out and every patch in outcome.patches() {
@@ -179,7 +179,7 @@ fn rebuild(surfaces: [Surface], arranged: [List<Polygon>], layout: Layout) -> Ou
   var patches = List<Patch>()
   for at, surface in surfaces {
     invariant every done in 0..at {
-      writing.are_enough(patches, surfaces[done], texts(arranged[done], surfaces, layout))
+      writing.include_all_needed(patches, surfaces[done], texts(arranged[done], surfaces, layout))
     }
 
     invariant every patch in patches {

@@ -34,7 +34,7 @@ test "a bow tie crosses itself, between corners or at one" {
     == :crosses_itself([:corner(point(2, 2))])
 }
 
-// Its three blades all run the same way, so each piece of ground is plainly inside or outside.
+// Its three blades all run the same way, so all of the ground is plainly inside or outside.
 test "a propeller crosses itself, whether or not its hub is written as a corner" {
   expect ring("-4,0 4,0 4,4 -4,-4 0,-4 0,4").find_flaw() is some(:crosses_itself([:cut(_, _), ..]))
   with_hubs = "-4,0 0,0 4,0 4,4 0,0 -4,-4 0,-4 0,0 0,4"

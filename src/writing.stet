@@ -109,7 +109,7 @@ pub spec fn is_needed(patch: Patch, surface: Surface, polygons: [[u8]]) -> Bool 
 }
 
 // Whether the patches include all of those changes.
-pub spec fn are_enough(patches: [Patch], surface: Surface, polygons: [[u8]]) -> Bool {
+pub spec fn include_all_needed(patches: [Patch], surface: Surface, polygons: [[u8]]) -> Bool {
   sets_kind = any patch in patches {
     patch.replaces(surface.kind) and patch.text == `"MultiPolygon"`
   }
@@ -125,7 +125,7 @@ pub spec fn are_enough(patches: [Patch], surface: Surface, polygons: [[u8]]) -> 
 // There are none if the surface is right already.
 pub fn patches_for(surface: Surface, polygons: [Text]) -> List<Patch> {
   claim every patch in result { is_needed(patch, surface, polygons) }
-  claim are_enough(result, surface, polygons)
+  claim include_all_needed(result, surface, polygons)
 
   var patches = List<Patch>()
   if not surface.is_multi and polygons.size > 1 {

@@ -1,6 +1,6 @@
 """Slow, exact geometry on a small grid, for model.py. A ring is a tuple of whole (x, y) points.
 
-It cuts the plane into upright strips with exact fractions, takes one point from every piece of
+It cuts the plane into upright strips with exact fractions, takes one point from every part of the
 ground, and counts how often each ring winds around it. The program works quite differently.
 """
 import functools
@@ -119,7 +119,7 @@ def relation(first, second):
 
 
 def is_covered(ring, others):
-    """Whether every piece of a ring's ground is in one of the others too."""
+    """Whether every part of a ring's ground is in one of the others too."""
     return all(any(winding(other, *point) for other in others)
                for point in sample_points([ring, *others]) if winding(ring, *point))
 
@@ -138,7 +138,7 @@ def cuts(edge_pairs):
 
 
 def points_around(center, rings):
-    """Returns a point in each piece of ground that reaches a point of the grid."""
+    """Returns a point in each part of the ground that reaches a point of the grid."""
     x, y = center
     directions = {(1, 0), (0, 1), (-1, 0), (0, -1)} | {
         (end[0] - x, end[1] - y)

@@ -164,14 +164,14 @@ def pinched_pair():
             return rings
 
 
-def pieces(ring, count):
+def cut_into_blocks(ring, count):
     """Cuts a convex ring into at most this many, between points of the grid."""
     points = tuple(dict.fromkeys(with_more_corners(ring)))
     end = rng.randrange(1, len(points))
     first, rest = points[:end + 1], points[end:] + points[:1]
     if count == 1 or ground.is_flat(first) or ground.is_flat(rest):
         return [ring]
-    return [first[::rng.choice([1, -1])], *pieces(rest, count - 1)]
+    return [first[::rng.choice([1, -1])], *cut_into_blocks(rest, count - 1)]
 
 
 def district():
@@ -179,7 +179,7 @@ def district():
     rings = [((1, 1), (5, 1), (5, 4), (1, 4))]
     undivided = list(rings)
     for _ in range(3):
-        blocks = pieces(undivided.pop(rng.randrange(len(undivided))), rng.randint(2, 3))
+        blocks = cut_into_blocks(undivided.pop(rng.randrange(len(undivided))), rng.randint(2, 3))
         undivided += blocks
         rings += [block for block in blocks if block not in rings]
     if len(rings) > 1 and rng.random() < 0.5:
@@ -219,30 +219,36 @@ def split_up(items):
     return [items[start:end] for start, end in zip([0] + ends, ends + [len(items)])]
 
 
-# From here on, a piece of the map is a pair: its text as it's given, and as it's expected back.
+# Some of the map's text, as it's given and as it's expected back.
+Excerpt = namedtuple("Excerpt", "given expected")
+
+
 def kept(text):
-    return text, text
+    return Excerpt(text, text)
 
 
 def space():
     return rng.choice(["", "", "", " ", "\t", "\n", "\r\n  "])
 
 
-def bracketed(brackets, pieces):
-    gaps = [(space(), space()) for _ in pieces]
-    return tuple(brackets[0] + ",".join(before + piece[side] + after
-                                        for piece, (before, after) in zip(pieces, gaps)) + brackets[1]
-                 for side in (0, 1))
+def bracketed(brackets, items):
+    gaps = [(space(), space()) for _ in items]
+
+    def joined(texts):
+        spaced = (before + text + after for text, (before, after) in zip(texts, gaps))
+        return brackets[0] + ",".join(spaced) + brackets[1]
+
+    return Excerpt(joined(item.given for item in items), joined(item.expected for item in items))
 
 
 def json_object(**members):
-    pieces = []
+    items = []
     for name, value in rng.sample(list(members.items()), len(members)):
         if rng.random() < 0.05:
-            pieces.append(kept(f'"{name}":{DECOY}'))  # The last member with a name is the one that counts.
+            items.append(kept(f'"{name}":{DECOY}'))  # The last member with a name is the one that counts.
         label = f'"{name}"{space()}:{space()}'
-        pieces.append((label + value[0], label + value[1]))
-    return bracketed("{}", pieces)
+        items.append(Excerpt(label + value.given, label + value.expected))
+    return bracketed("{}", items)
 
 
 # These look like polygons in need of repair, but aren't a feature's.
@@ -264,7 +270,7 @@ def surface(rings, polygons, spell):
         coordinates = given if wanted == compact else wanted
         seen[kind, min(len(polygons), 2)] += 1
         seen["layout kept"] += coordinates != wanted
-    return json_object(type=(f'"{kind}"', f'"{new_kind}"'), coordinates=(given, coordinates),
+    return json_object(type=Excerpt(f'"{kind}"', f'"{new_kind}"'), coordinates=Excerpt(given, coordinates),
                        bbox=kept("[0, 0.0, 9,9]"))
 
 

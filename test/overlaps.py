@@ -19,7 +19,7 @@ seen = Counter()  # The kinds of case that came up.
 
 
 def trapezoids(first, second):
-    """Yields the area and westmost point of each piece of ground, and whether it's in each zone."""
+    """Yields the area and westmost point of each trapezoid, and whether it's in each zone."""
     edges = [(edge, owner) for owner, rings in enumerate([first, second])
              for ring in rings for edge in ground.edges(ring)]
     cuts = ground.cuts(itertools.combinations([edge for edge, _ in edges], 2))
@@ -57,12 +57,12 @@ def written(number):
 
 
 def entry(a, first, b, second):
-    pieces = list(trapezoids(first, second))
-    shared = [(area, point) for area, point, is_in in pieces if all(is_in)]
+    parts = list(trapezoids(first, second))
+    shared = [(area, point) for area, point, is_in in parts if all(is_in)]
     if not shared:
         seen["only touching"] += bool({*itertools.chain(*first)} & {*itertools.chain(*second)})
         return []
-    totals = [sum(area for area, _, is_in in pieces if is_in[zone]) for zone in (0, 1)]
+    totals = [sum(area for area, _, is_in in parts if is_in[zone]) for zone in (0, 1)]
     shares = [share(sum(area for area, _ in shared) / total) for total in totals]
     corners = [*itertools.chain(*first, *second)]
     decimals = max(7, *(decimals_of(number) for corner in corners for number in corner))
