@@ -81,7 +81,25 @@ pub fn Whole.times(self, other: Whole) -> Whole {
     return :small(small)
   }
 
+  // Numbers are often scaled to the decimals that they have already.
+  if other is :small(1) { return self }
   Whole.from_big(@to_big().mul(other.to_big()))
+}
+
+// This is quicker than `times` and `minus` if the products are large, since it stores neither.
+pub fn difference_of_products(a: Whole, b: Whole, c: Whole, d: Whole) -> Whole {
+  claim result.value() == a.value() * b.value() - c.value() * d.value()
+
+  if a is :small(small_a)
+      and b is :small(small_b)
+      and c is :small(small_c)
+      and d is :small(small_d) {
+    difference = i128(small_a) * small_b - i128(small_c) * small_d
+    if Small.of(difference) is some(small) { return :small(small) }
+    return Whole.from_big(big.Integer.from_i128(difference))
+  }
+
+  Whole.from_big(a.to_big().mul(b.to_big()).sub(c.to_big().mul(d.to_big())))
 }
 
 pub fn lesser(a: Whole, b: Whole) -> Whole {
