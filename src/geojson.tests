@@ -1,50 +1,50 @@
+import ./geometries { collection, geometry, polygon }
+
 // Returns the rings of a feature with this geometry, each as its positions' text.
-fn rings_of(geometry: Str) -> List<Text> {
-  document = `{"type":"Feature","geometry":` + geometry + "}"
+fn rings_of(written: Str) -> List<Text> {
+  document = `{"type":"Feature","geometry":` + written + "}"
   surfaces = read_features(source.parse(document))[0].read_surfaces()
   surfaces.flat_map(
     surface => surface.rings.map(ring => ring.map(position => position.written).join(""))
   )
 }
 
-fn polygon(coordinates: Str) -> Text { `{"coordinates":` + coordinates + `,"type":"Polygon"}` }
-
 test "rings are found at any depth" {
   ring = "[[0,0], [ 1.0,0,7 ],[1,1]]"
-  expect rings_of(polygon(each("{ring}", "[{ring}]", "[[{ring}]]", "[[], [[{ring}, [ ]]]]")))
-    == ["[0,0][ 1.0,0,7 ][1,1]"]
+  coordinates = each("{ring}", "[{ring}]", "[[{ring}]]", "[[], [[{ring}, [ ]]]]")
+  expect rings_of(geometry("Polygon", coordinates)) == ["[0,0][ 1.0,0,7 ][1,1]"]
 }
 
 test "a collection's polygons are all read" {
-  inner = `{"type":"GeometryCollection","geometries":[` + polygon("[[[2,2]]]") + "]}"
-  parts = [polygon("[[[1,1]]]"), `{"type":"LineString","coordinates":[[5,5],[6,6]]}`, inner]
-  expect rings_of(`{"type":"GeometryCollection","geometries":[` + parts.join(",") + "]}")
+  line = geometry("LineString", "[[5,5],[6,6]]")
+  expect rings_of(collection([polygon("[[1,1]]"), line, collection([polygon("[[2,2]]")])]))
     == ["[1,1]", "[2,2]"]
 }
 
+expect rings_of(`{"coordinates":[[[1,1]]],"type":"Polygon"}`) == ["[1,1]"]
 expect rings_of("null") == []
-expect rings_of(polygon("[]")) == []
+expect rings_of(polygon("")) == []
 
 test "each kind of damage is named" {
   expect rings_of(each("7", "\{}", `{"type":"polygon"}`, `{"type":"Feature"}`)) fails :unknown_type
   expect rings_of(`{"type":"GeometryCollection"}`) fails :no_geometries
   expect rings_of(`{"type":"Polygon"}`) fails :no_coordinates
-  expect rings_of(polygon(each("null", "[1,2]"))) fails :no_coordinates
+  expect rings_of(geometry("Polygon", each("null", "[1,2]"))) fails :no_coordinates
   expect rings_of(
-    polygon(each("[[[1]]]", `[[["1","2"]]]`, "[[[],[1,2]]]", "[[[1,2],3]]"))
+    polygon(each("[[1]]", `[["1","2"]]`, "[[],[1,2]]", "[[1,2],3]"))
   ) fails :bad_position
-  expect rings_of(polygon("[[[1e-5000,2]]]")) fails :number_out_of_reach
-  expect rings_of(polygon("[".repeat(500) + "]".repeat(500))) fails :too_deep
+  expect rings_of(polygon("[[1e-5000,2]]")) fails :number_out_of_reach
+  expect rings_of(geometry("Polygon", "[".repeat(500) + "]".repeat(500))) fails :too_deep
 }
 
 test "a polygon's point is read just when it has two, three or four numbers" {
   count = each(1..=10)
   point = "[{List.filled_by(count, at => "{at}").join(",")}]"
-  geometry = polygon("[[[0,0],{point}]]")
+  written = polygon("[[0,0],{point}]")
   match count {
-    1 => expect rings_of(geometry) fails :bad_position
-    2..=4 => expect rings_of(geometry) == ["[0,0]{point}"]
-    else => expect rings_of(geometry) fails :long_position
+    1 => expect rings_of(written) fails :bad_position
+    2..=4 => expect rings_of(written) == ["[0,0]{point}"]
+    else => expect rings_of(written) fails :long_position
   }
 }
 
