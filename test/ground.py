@@ -1,4 +1,4 @@
-"""Slow, exact geometry on a small grid, for model.py. A ring is a tuple of whole (x, y) points.
+"""Slow, exact geometry on a small grid, for the models. A ring is a tuple of whole (x, y) points.
 
 It cuts the plane into upright strips with exact fractions, takes one point from every part of the
 ground, and counts how often each ring winds around it. The program works quite differently.

@@ -4,14 +4,13 @@ import functools
 import itertools
 import json
 import math
-import os
 import random
 import re
-import subprocess
 from collections import Counter, namedtuple
 from fractions import Fraction
 
 import ground
+import program
 
 rng = random.Random(1)
 seen = Counter()  # The kinds of case that came up.
@@ -346,23 +345,14 @@ for number, rings in enumerate(zones, 1):
     seen["crowded", bool(faults)] += len(rings) > 8
     line_number += before.count("\n") + 1
 
-
-def whole_map(features):
-    return '{"type":"FeatureCollection","features":[\n' + ",\n".join(features) + "\n]}"
-
-
-with open("map", "wb") as file:
-    file.write(whole_map(given).encode())
-run = subprocess.run([os.environ["PROGRAM"], "map"], capture_output=True)
-output, report = run.stdout.decode(), run.stderr.decode()
-assert run.returncode == 1, report
+output, report = program.run("random zones", given, exit_code=1)
 assert len(json.loads(output)["features"]) == len(given)
 at = output.index("\n") + 1
 for before, wanted in zip(given, expected):
     found = output[at:at + len(wanted)]
     assert found == wanted, f"given {before}\nexpected {wanted}\nfound {found}"
     at += len(wanted) + len(",\n")
-assert output == whole_map(expected)
+assert output == program.map_of(expected)
 
 *entries, summary = re.split(r"\n(?! )", report.rstrip("\n"))
 assert [int(entry.split()[1]) for entry in entries] == [number for number, *_ in reports]

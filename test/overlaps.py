@@ -5,14 +5,13 @@ The model cuts each two zones into trapezoids, and adds up those that are in bot
 """
 import itertools
 import math
-import os
 import random
 import re
-import subprocess
 from collections import Counter
 from fractions import Fraction
 
 import ground
+import program
 
 rng = random.Random(1)
 seen = Counter()  # The kinds of case that came up.
@@ -115,30 +114,24 @@ def spelled(number):
 
 def feature(rings):
     text = ",".join("[" + ",".join(f"[{spelled(x)},{spelled(y)}]" for x, y in ring) + "]" for ring in rings)
-    return '{"type":"Feature","geometry":{"type":"Polygon","coordinates":[' + text + "]}}"
-
-
-def run(*options):
-    return subprocess.run([os.environ["PROGRAM"], "map", *options], capture_output=True, text=True)
+    return program.feature("Polygon", f"[{text}]")
 
 
 zones = [(south, rings) for south in range(-3000, 3000, 10) for rings in neighborhood(south)]
 rng.shuffle(zones)
-with open("map", "w") as file:
-    file.write('{"type":"FeatureCollection","features":[\n'
-               + ",\n".join(feature(rings) for _, rings in zones) + "\n]}")
-plain, compared = run(), run("--overlaps")
-assert compared.returncode == 1, compared.stderr
-assert compared.stdout == plain.stdout
+features = [feature(rings) for _, rings in zones]
+plain = program.run("random zones", features, exit_code=1)
+compared = program.run("random zones", features, "--overlaps", exit_code=1)
+assert compared.map == plain.map
 
 # model.py checks which features are left as they were.
-left = {int(number) for number in re.findall(r"^Feature (\d+)", plain.stderr, re.MULTILINE)}
+left = {int(number) for number in re.findall(r"^Feature (\d+)", plain.report, re.MULTILINE)}
 kept = [(number, south, rings) for number, (south, rings) in enumerate(zones, 1) if number not in left]
 pairs = [line for (a, south, first), (b, other_south, second) in itertools.combinations(kept, 2)
          if south == other_south for line in entry(a, first, b, second)]
-*entries, summary = plain.stderr.splitlines()
+*entries, summary = plain.report.splitlines()
 expected = [*entries, *pairs, f"{summary}; {len(kept)} zones compared, {len(pairs) // 2} overlaps"]
-for wanted, found in itertools.zip_longest(expected, compared.stderr.splitlines()):
+for wanted, found in itertools.zip_longest(expected, compared.report.splitlines()):
     assert found == wanted, f"\nexpected {wanted}\nfound    {found}"
 
 assert len(left) > 10 and len(pairs) > 2000 and all(seen[kind] > 10 for kind in [
