@@ -61,4 +61,4 @@ assert repair("deep nesting", [nested])[0] \
 
 rng.shuffle(zone)
 maps, report = repair("points in no order", [[zone]], exit_code=1)
-assert maps == [[[zone]]] and "crosses itself" in report and "and more decimals" in report
+assert maps == [[[zone]]] and "crosses itself" in report and "and more places" in report
