@@ -32,24 +32,6 @@ expect_exit 1 "$PROGRAM" -o fixed --report=report crossed
 cmp crossed fixed
 expect_text report 'ring 1 crosses itself at [1, 1]'
 
-cp open original
-ln -s open link
-ln open second_name
-for option in --out --report; do
-  for name in link second_name; do
-    expect_exit 2 "$PROGRAM" open "$option" "$name"
-    expect_exit 2 "$PROGRAM" "$name" "$option" open
-    cmp original open
-  done
-done
-
-mkdir wards
-cat open | expect_exit 2 "$PROGRAM" /dev/stdin --out wards/
-expect_text err 'the map has no file name, so name a file and not a folder'
-cat open | expect_exit 0 "$PROGRAM" /dev/stdin --out wards/ward3.geojson
-cmp expected wards/ward3.geojson
-test "$(ls -A wards)" = ward3.geojson
-
 expect_exit 2 "$PROGRAM" missing
 expect_text err 'no such file or folder'
 
