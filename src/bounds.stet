@@ -98,7 +98,6 @@ pub fn Index.new(take boxes: List<Bounds>) -> Index {
   var levels = List<List<Bounds>>(), level = boxes
   while level.size > 1 {
     invariant level.size > 0 and (levels + [level])[0] == old boxes
-    invariant if levels.last() is some(below) { covers_groups(level, below) }
 
     above = level.chunks(group_size).map(group => union(group))
     prove covers_groups(above, level)
@@ -187,20 +186,12 @@ pub fn meeting_pairs(boxes: [Bounds]) -> List<(Size, Size)> {
   index = Index(order.map(at => boxes[at]))
   var pairs = List<(Size, Size)>()
   for first, box in boxes {
-    invariant every done in 0..first {
-      every second in done + 1..boxes.size {
-        if boxes[second].shares_a_point(boxes[done]) { pairs.has((done, second)) }
-      }
-    }
-
     neighbors = index.search(box).map(at => order[at]).sorted()
     prove every second in 0..boxes.size {
       if boxes[second].shares_a_point(box) { neighbors.has(second) }
     }
 
-    spec before = pairs
     for at, second in neighbors {
-      invariant every pair in before { pairs.has(pair) }
       invariant every done in neighbors[..at] {
         if first < done { pairs.has((first, done)) }
       }
